@@ -1,0 +1,47 @@
+// The Unicode Character Database, as Python's unicodedata has it. ucd.py answers the port.
+import ./charset { CharSet, Range }
+
+// A run of code points that share a general category, such as "Lu".
+pub data CategoryRun { category: Text, range: Range }
+
+pub table Form | label: Str {
+  nfc          | "NFC"
+  nfd          | "NFD"
+  nfkc         | "NFKC"
+  nfkd         | "NFKD"
+}
+
+// A way to write `char` that normalization changes: the character itself, or its canonical parts.
+pub data Rewrite { char: Char, written: Text, normal: Text }
+
+pub port Ucd {
+  version() readonly -> Text
+
+  // Covers every code point once, in order.
+  category_runs() readonly -> List<CategoryRun>
+
+  // Lists all of them, in the order of their characters.
+  rewrites(form: Form) readonly -> List<Rewrite>
+
+  normalize(form: Form, text: Str) readonly -> Text
+
+  // Controls and unassigned code points have no name.
+  name(char: Char) readonly -> Text?
+}
+
+// Each general category, under its own name ("Lu") and as part of its group ("L").
+pub type Categories { by_name: Map<Text, CharSet> }
+
+pub fn Categories.load() -> Categories {
+  var ranges = Map<Text, List<Range>>()
+  for run in Ucd.category_runs() {
+    ranges.get_or_insert(run.category, []).push(run.range)
+    ranges.get_or_insert(run.category.first_bytes(1), []).push(run.range)
+  }
+
+  var by_name = Map<Text, CharSet>()
+  for name, members in ranges { by_name[name] = CharSet.of(members) }
+  Categories { by_name }
+}
+
+pub fn Categories.get(self, name: Str) -> read CharSet? { @by_name.get(name) }
