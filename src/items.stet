@@ -1,0 +1,41 @@
+// The words that name characters in a design: Lu, L, _, '#', U+03BB, a..z and U+0370..U+03FF.
+import ./charset { Code, Range }
+import ./ucd { Categories }
+
+pub table BadItem  | message: Str {
+  unknown_category | "isn't a general category. For the letter itself, use quotes, as in 'A'"
+  malformed        | "isn't a category, a character or a range, such as Lu, U+03BB or a..z"
+  too_high         | "is past U+10FFFF"
+  backward         | "ends before it starts"
+}
+
+pub fn parse(word: Str, categories: Categories) -> List<Range> {
+  if categories.get(word) is some(members) { return members.ranges }
+  if word.char_list() is ['A'..='Z'] | ['A'..='Z', 'a'..='z'] { fail BadItem.unknown_category }
+
+  (first, after_first) = leading_code(word)
+  if after_first.is_empty() { return [Range { first, last: first }] }
+
+  (last, after_last) = leading_code(after_first.strip_prefix("..") else fail BadItem.malformed)
+  if not after_last.is_empty() { fail BadItem.malformed }
+  if last < first { fail BadItem.backward }
+  [Range { first, last }]
+}
+
+const hex_digits = ascii_set("0123456789ABCDEFabcdef")
+
+// Reads one character, which is bare, in quotes or given by its number, and returns what follows.
+fn leading_code(text: Str) -> (Code, Str) {
+  if text.strip_prefix("U+") is some(number) {
+    end = number.skip(0, hex_digits)
+    if not (1 <= end <= 8) { fail BadItem.malformed }
+    value = number[..end].parse_digits(16) else panic("eight hex digits fit in a number")
+    return (Code.of(value) else fail BadItem.too_high, number[end..])
+  }
+
+  match text.char_list() {
+    ['\'', char, '\'', ..] => (Int(char), text[char.utf8_size() + 2..])
+    [char, ..] => (Int(char), text[char.utf8_size()..])
+    [] => fail BadItem.malformed
+  }
+}
