@@ -1,0 +1,151 @@
+// Reads a design from its text. README.md describes the format.
+import unicode
+import ./charset { Range }
+import ./design { Class, Design, Members, Role, Rule, Spelling }
+import ./items
+import ./show
+import ./ucd { Categories, Form }
+
+// `line` is none if the mistake is in the file as a whole.
+pub data Mistake { line: Int?, message: Text }
+
+type BadLine { message: Text }
+
+fn bad_word(word: Str, problem: Str) -> BadLine {
+  BadLine { message: "{show.quoted(word.char_list())} {problem}" }
+}
+
+// Nothing is expanded until the whole file is read, so that the order of its lines can't matter.
+type ClassDraft {
+  line: Int,
+  name: Text,
+  role: Role,
+  start: Members = Members {},
+  rest: Members = Members {},
+}
+
+type Draft {
+  classes: List<ClassDraft> = [],
+  is_class_open: Bool = false,
+  listed: Map<Spelling, Role> = Map(),
+  forms: List<Form> = [],
+}
+
+pub fn parse(text: Str, categories: Categories) -> Design {
+  var draft = Draft {}
+  for at, line in text.trim_prefix("\u{FEFF}").lines() {
+    draft.add_line(at + 1, line.words().list(), categories) catch e {
+      fail Mistake { line: at + 1, message: e.message }
+    }
+  }
+
+  draft.finish()
+}
+
+fn Draft.add_line(edit self, line: Int, words: [Str], categories: Categories) {
+  directive = words.first() else return
+  if directive.starts_with("#") { return }
+
+  // This could be a comment or an operator, and a wrong guess would go unnoticed.
+  if words.first_where(word => word.starts_with("#")) is some(word) {
+    fail bad_word(word, "needs single quotes. A comment needs a line of its own")
+  }
+
+  operands = words[1..]
+  match words {
+    ["word", "class", name] => @open_class(line, name, :word)
+    ["operator", "class", name] => @open_class(line, name, :operator)
+    ["start" | "continue" | "except", _, ..] => @add_members(directive, operands, categories)
+    ["keywords", _, ..] => @add_listed(operands, :word)
+    ["operators", _, ..] => @add_listed(operands, :operator)
+    ["normalize", _, ..] => @add_forms(operands)
+    ["word" | "operator", ..] => fail BadLine { message: "expected `{directive} class NAME`" }
+    ["start" | "continue" | "except" | "keywords" | "operators" | "normalize"] =>
+      fail bad_word(directive, "has nothing after it")
+    else => fail bad_word(directive, "can't begin a line. Expected {directives}")
+  }
+}
+
+const directives =
+  "word class, operator class, start, continue, except, keywords, operators or normalize"
+
+fn Draft.open_class(edit self, line: Int, name: Str, role: Role) {
+  if not name.char_list().all(c => unicode.is_letter(c) or c is '0'..='9' | '_' | '-') {
+    fail bad_word(name, "can't name a class. Use letters, digits, _ and -")
+  }
+
+  if @classes.any(class => class.name == name) { fail bad_word(name, "is already a class") }
+  @classes.push(ClassDraft { line, name, role })
+  @is_class_open = true
+}
+
+fn Draft.add_members(edit self, directive: Str, words: [Str], categories: Categories) {
+  if not @is_class_open { fail bad_word(directive, "isn't under a class") }
+
+  edit class = @classes[@classes.size - 1]
+  match directive {
+    "start" => add_to_table(edit class.start, words, categories)
+    "continue" => add_to_table(edit class.rest, words, categories)
+    else => {
+      excluded = ranges_of(words, categories)
+      class.start.excluded.extend(excluded)
+      class.rest.excluded.extend(excluded)
+    }
+  }
+}
+
+fn add_to_table(edit members: Members, words: [Str], categories: Categories) {
+  split = words.find_where(word => word == "except") else words.size
+  if split == words.size - 1 { fail bad_word("except", "has nothing after it") }
+
+  members.included.extend(ranges_of(words[..split], categories))
+  if split < words.size {
+    members.excluded.extend(ranges_of(words[split + 1..], categories))
+  }
+}
+
+fn ranges_of(words: [Str], categories: Categories) -> List<Range> {
+  var ranges = List<Range>()
+  for word in words {
+    ranges.extend(items.parse(word, categories) catch e { fail bad_word(word, e.message) })
+  }
+
+  ranges
+}
+
+fn Draft.add_listed(edit self, words: [Str], role: Role) {
+  @is_class_open = false
+  for word in words {
+    is_quoted = word.size > 2 and word.starts_with("'") and word.ends_with("'")
+    spelling: Spelling = (if is_quoted { word[1..word.size - 1] } else { word }).char_list()
+    if @listed.has(spelling) { fail bad_word(word, "is already listed") }
+    @listed[spelling] = role
+  }
+}
+
+fn Draft.add_forms(edit self, words: [Str]) {
+  @is_class_open = false
+  for word in words {
+    form =
+      Form.from_name(word.lower_ascii()) else fail bad_word(word, "isn't NFC, NFD, NFKC or NFKD")
+    @forms.push_unique(form)
+  }
+}
+
+fn Draft.finish(self) -> Design {
+  var rules = @listed.map((spelling, role) => Rule { role, pattern: :listed(spelling) })
+  for draft in @classes {
+    if draft.start.included.is_empty() {
+      fail Mistake { line: draft.line, message: "class {draft.name} has no start characters" }
+    }
+
+    class = Class { name: draft.name, start: draft.start.expand(), rest: draft.rest.expand() }
+    rules.push(Rule { role: draft.role, pattern: :class(class) })
+  }
+
+  if rules.is_empty() {
+    fail Mistake { line: none, message: "the design has no tokens" }
+  }
+
+  Design { rules, forms: if @forms.is_empty() { [:nfc, :nfkc] } else { @forms } }
+}

@@ -1,0 +1,77 @@
+import ./charset { CharSet }
+import ./helpers { design_of }
+
+fn set_of(text: Str) -> CharSet { CharSet.of_chars(text.char_list()) }
+
+fn first_class(lines: Str) -> Class { design_of(lines).classes()[0].1 }
+
+test "an exclusion wins wherever it's written" {
+  class = first_class(
+    each(
+      "word class n / except b / start a..c / continue a..d b",
+      "word class n / start a..c / except b / start b / continue a..d",
+      "word class n / continue a..d / start a..c / except b",
+    )
+  )
+
+  expect class.start == set_of("ac") and class.rest == set_of("acd")
+}
+
+test "an exclusion beats a category, and may be one" {
+  class = first_class("word class n / start Ll / continue 0..9 a..c / except λ Nd")
+  expect class.start.has('μ') and not class.start.has('λ')
+  expect class.rest == set_of("abc")
+}
+
+test "an exclusion on a table's line is for all of that table, and no other" {
+  class = first_class("word class n / start a..c except b / start b / continue a..c")
+  expect class.start == set_of("ac") and class.rest == set_of("abc")
+}
+
+test "an exclusion stays in its class" {
+  design = design_of("word class n / start a / except b / word class m / start b")
+  expect design.classes()[1].1.start == set_of("b")
+}
+
+test "listed tokens come before classes" {
+  design = design_of("operator class o / start + / keywords if '#if' / operators ' ''")
+  expect design.listed().map(((at, spelling)) => "{at} {show.quoted(spelling)}")
+    == [`0 "if"`, `1 "#if"`, `2 "'"`, `3 "''"`]
+}
+
+test "comments, blank lines, CR LF and a byte-order mark are skipped" {
+  expect design_of("\u{FEFF}# note\r\n\r\n  #more\r\n\tkeywords if\r\n") == design_of("keywords if")
+}
+
+test "the forms are NFC and NFKC unless the design names its own" {
+  expect design_of("keywords if").forms == [:nfc, :nfkc]
+  expect design_of("keywords if / normalize NFD nfd NFKC").forms == [:nfd, :nfkc]
+}
+
+fn mistake_in(lines: Str) -> Text {
+  _ = design_of(lines) catch e { return "{e.line else 0}: {e.message}" }
+  "no mistake"
+}
+
+test "a mistake is reported with its line" {
+  expect mistake_in("") == "0: the design has no tokens"
+  expect mistake_in("start a") == `1: "start" isn't under a class`
+  expect mistake_in("word class n / keywords if / except a") == `3: "except" isn't under a class`
+  expect mistake_in("word class n / continue a") == "1: class n has no start characters"
+  expect mistake_in("word class n / start z..a") == `2: "z..a" ends before it starts`
+  expect mistake_in("word class n / start a except") == `2: "except" has nothing after it`
+  expect mistake_in("word class n / operator class n") == `2: "n" is already a class`
+  expect mistake_in("word n") == "1: expected `word class NAME`"
+  expect mistake_in("word class <n>").starts_with(`1: "<n>" can't name a class`)
+  expect mistake_in("keywords or / operators or") == `2: "or" is already listed`
+  expect mistake_in("operators + # sums").starts_with(`1: "#" needs single quotes`)
+  expect mistake_in("operators") == `1: "operators" has nothing after it`
+  expect mistake_in("normalize NFX") == `1: "NFX" isn't NFC, NFD, NFKC or NFKD`
+  expect mistake_in("keyword if").starts_with(`1: "keyword" can't begin a line`)
+}
+
+test "damaged text is read or refused, and never panics" (position: u8, inserted: Text) {
+  sample = "word class n / start L 'a'..U+7A except λ / except _ / operators '#' / normalize NFC"
+  before = sample.first_bytes(position)
+  _ = mistake_in(before + inserted + sample[before.size..])
+}
