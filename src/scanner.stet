@@ -1,0 +1,99 @@
+// The longest-match scanner that a design stands for. Every reading in a report comes from here.
+import ./design { Pattern, Rule }
+
+// Whether the first `size` characters of the text are one token of this pattern.
+pub spec fn matches(pattern: Pattern, text: [Char], size: Int) -> Bool {
+  1 <= size <= text.size and match pattern {
+    :listed(spelling) => size == spelling.size and text[..size] == spelling
+    :class(class) => class.start.holds(Int(text[0]))
+      and every at in 1..size { class.rest.holds(Int(text[at])) }
+  }
+}
+
+// Returns 0 if nothing matches.
+pub fn match_size(pattern: Pattern, text: [Char]) -> Size {
+  claim result == 0 or matches(pattern, text, result)
+  claim every size: Int {
+    if matches(pattern, text, size) { size <= result }
+  }
+
+  match pattern {
+    :listed(spelling) => if text.first_items(spelling.size) == spelling { spelling.size } else { 0 }
+    :class(class) => {
+      if text.is_empty() or not class.start.has(text[0]) { return 0 }
+
+      var size = 1
+      while size < text.size and class.rest.has(text[size]) {
+        invariant every at in 1..size { class.rest.holds(Int(text[at])) }
+
+        size += 1
+      }
+
+      size
+    }
+  }
+}
+
+// `rule` is a position among the rules, or none for a stray character that begins no token.
+pub data Match { rule: Size?, size: Size }
+
+// The longest match wins. In a tie, the `favorite` rule does, or else the earliest.
+pub spec fn is_best(found: Match, rules: [Rule], favorite: Size?, text: [Char]) -> Bool {
+  winner = found.rule
+    else return found.size == 1 and every rule in rules {
+      every size: Int { not matches(rule.pattern, text, size) }
+    }
+
+  winner < rules.size
+    and matches(rules[winner].pattern, text, found.size)
+    and every other in 0..rules.size {
+      every size: Int {
+        if other != winner and matches(rules[other].pattern, text, size) {
+          size < found.size or (size == found.size and wins_tie(winner, other, favorite))
+        }
+      }
+    }
+}
+
+spec fn wins_tie(winner: Int, other: Int, favorite: Size?) -> Bool {
+  if favorite is some(rule) and (rule == winner or rule == other) {
+    rule == winner
+  } else {
+    winner < other
+  }
+}
+
+pub fn best_match(rules: [Rule], favorite: Size?, text: [Char]) -> Match {
+  require text.size > 0
+  claim is_best(result, rules, favorite, text)
+  claim 1 <= result.size <= text.size
+
+  var best = Match { rule: none, size: 1 }
+  for at, rule in rules {
+    invariant is_best(best, rules[..at], favorite, text)
+
+    size = match_size(rule.pattern, text)
+    if size > best.size or (size == best.size and (best.rule is none or favorite == at)) {
+      best = Match { rule: at, size }
+    }
+  }
+
+  best
+}
+
+pub data Token { rule: Size?, chars: List<Char> }
+
+// A space that no rule takes only separates tokens, so it's left out.
+pub fn scan(rules: [Rule], favorite: Size?, text: [Char]) -> List<Token> {
+  var tokens = List<Token>(), at = 0
+  while at < text.size {
+    found = best_match(rules, favorite, text[at..])
+    if found.rule is not none or text[at] != ' ' {
+      tokens.push(Token { rule: found.rule, chars: text[at..at + found.size] })
+    }
+
+    at += found.size
+  }
+
+  tokens
+}
