@@ -1,5 +1,6 @@
 // A language's tokens, with their character sets expanded.
 import ./charset { CharSet, Range, covers }
+import ./show
 import ./ucd { Form }
 
 // Words are expected to need spaces between them, and operators aren't.
@@ -14,6 +15,19 @@ pub type Spelling = List<Char> where it.size > 0
 pub type Pattern = listed(Spelling) | class(Class)
 
 pub data Rule { role: Role, pattern: Pattern }
+
+// Says what sort of token this rule makes: <name>, keyword or operator.
+pub fn Rule.kind(self) -> Text {
+  match @pattern {
+    :class(class) => "<{class.name}>"
+    :listed(_) => if @role == :word { "keyword" } else { "operator" }
+  }
+}
+
+// Tells this rule from all others: <name>, keyword "if" or operator "+".
+pub fn Rule.title(self) -> Text {
+  if @pattern is :listed(spelling) { "{@kind()} {show.quoted(spelling)}" } else { @kind() }
+}
 
 // When two rules match the same text, the earlier one wins. Listed tokens come before classes.
 pub data Design { rules: List<Rule>, forms: List<Form> }

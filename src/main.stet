@@ -3,6 +3,8 @@ import cli
 import io
 import system
 import ./definition
+import ./overlaps
+import ./report { Section }
 import ./tables
 import ./ucd { Categories, Ucd }
 
@@ -44,8 +46,10 @@ fn run(options: Options) -> u8 {
     return 0
   }
 
-  print("Unicode {Ucd.version()}\n" + tables.as_text(classes))
-  0
+  sections = [Section { heading: "Overlaps", findings: overlaps.find(design) }]
+
+  print(report.as_text(design, sections) + tables.as_text(classes))
+  if sections.all(section => section.findings.is_empty()) { 0 } else { 1 }
 }
 
 fn main() -> u8 {

@@ -1,7 +1,8 @@
 // These tests run the real main on a simulated machine.
 import server/scenarios { CommandResult, run_command, start_command }
 
-const clean = "word class name\n  start a..z except q\n  continue a..z 0..9 _\noperators + -\n"
+const clean =
+  "word class name\n  start a..z except q\n  continue a..z 0..9 _\noperators + -\nnormalize NFC"
 
 fn with_tool(scene: fn()) {
   scenarios.run(main, autostart: false, files: [("clean", clean), ("latin1", [0xE9])], scene)
@@ -9,7 +10,7 @@ fn with_tool(scene: fn()) {
 
 test "a design is read from a file or from standard input" with scenarios {
   stdout = """
-    Unicode {Ucd.version()}
+    0 problems, by Unicode {Ucd.version()} under NFC
 
     <name> start: 25 characters in 2 ranges
       0061..0070 0072..007A
@@ -23,6 +24,33 @@ test "a design is read from a file or from standard input" with scenarios {
     expect run_command("clean") == CommandResult { stdout }
     expect run_command("", input: clean) == CommandResult { stdout }
     expect run_command("-", input: clean) == CommandResult { stdout }
+  })
+}
+
+test "a problem is shown with its two readings, and ends the run with 1" with scenarios {
+  input = "word class name\nstart α..δ\noperator class math\nstart γ..ε\nnormalize NFD"
+  stdout = """
+    1 problem, by Unicode {Ucd.version()} under NFD
+
+    == Overlaps ==
+
+    <name> and <math> start with the same characters
+      2 characters: 03B3..03B4
+      if <name> wins  "γ"  reads as  <name> "γ"
+      if <math> wins  "γ"  reads as  <math> "γ"
+      U+03B3 is GREEK SMALL LETTER GAMMA
+
+    <name> start: 4 characters in 1 range
+      03B1..03B4
+
+    <math> start: 3 characters in 1 range
+      03B3..03B5
+
+    """
+
+  with_tool(() => {
+    expect run_command("", input: input) == CommandResult { exit_code: 1, stdout }
+    expect run_command("--tables", input: input).exit_code == 0
   })
 }
 

@@ -1,0 +1,56 @@
+// Finds texts that two rules both claim.
+import ./charset { CharSet }
+import ./design { Design }
+import ./finding { Example, Finding, Probe }
+import ./scanner
+import ./show
+
+pub fn find(design: Design) -> List<Finding> { between_classes(design) + with_operators(design) }
+
+// A token's first character is a token too, so two classes overlap just when their starts do.
+fn between_classes(design: Design) -> List<Finding> {
+  classes = design.classes()
+  var findings = List<Finding>()
+  for position, (first_at, first) in classes {
+    for (second_at, second) in classes[position + 1..] {
+      characters = first.start.intersection(second.start)
+      char = show.plainest(characters) else continue
+      findings.push(Finding {
+        title: "<{first.name}> and <{second.name}> start with the same characters",
+        characters,
+        example: tie(design, [char], first_at, second_at),
+      })
+    }
+  }
+
+  findings
+}
+
+// Keywords are left out, since taking a text away from a class is what they're for.
+fn with_operators(design: Design) -> List<Finding> {
+  classes = design.classes()
+  var findings = List<Finding>()
+  for (at, spelling) in design.listed() {
+    if design.rules[at].role == :word { continue }
+
+    for (class_at, class) in classes {
+      if scanner.match_size(design.rules[class_at].pattern, spelling) == spelling.size {
+        findings.push(Finding {
+          title: "{design.rules[at].title()} is also a <{class.name}>",
+          example: tie(design, spelling, at, class_at),
+        })
+      }
+    }
+  }
+
+  findings
+}
+
+fn tie(design: Design, text: [Char], first: Size, second: Size) -> Example {
+  Example.of(design.rules, favoring(design, text, first), favoring(design, text, second))
+    else panic("both rules match the whole text")
+}
+
+fn favoring(design: Design, text: [Char], favorite: Size) -> Probe {
+  Probe { label: "if {design.rules[favorite].kind()} wins", text, favorite }
+}
