@@ -3,6 +3,7 @@ import cli
 import io
 import system
 import ./definition
+import ./normalization
 import ./overlaps
 import ./report { Section }
 import ./tables
@@ -46,7 +47,13 @@ fn run(options: Options) -> u8 {
     return 0
   }
 
-  sections = [Section { heading: "Overlaps", findings: overlaps.find(design) }]
+  sections = [
+    Section { heading: "Overlaps", findings: overlaps.find(design) },
+    Section {
+      heading: "Normalization",
+      findings: design.forms.flat_map(form => normalization.find(design, form)),
+    },
+  ]
 
   print(report.as_text(design, sections) + tables.as_text(classes))
   if sections.all(section => section.findings.is_empty()) { 0 } else { 1 }
