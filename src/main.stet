@@ -6,6 +6,7 @@ import ./definition
 import ./normalization
 import ./overlaps
 import ./report { Section }
+import ./spellings
 import ./tables
 import ./ucd { Categories, Ucd }
 
@@ -52,6 +53,10 @@ fn run(options: Options) -> u8 {
     Section {
       heading: "Normalization",
       findings: design.forms.flat_map(form => normalization.find(design, form)),
+    },
+    Section {
+      heading: "Spellings",
+      findings: design.forms.flat_map(form => spellings.find(design, form)),
     },
   ]
 

@@ -36,6 +36,12 @@ pub fn plainest(members: CharSet) -> Char? {
 
 pub fn hex(code: Int) -> Text { code.hex(4).upper_ascii() }
 
+pub fn plain(chars: [Char]) -> Text {
+  var text = ""
+  for char in chars { text.push_char(char) }
+  text
+}
+
 pub fn quoted(chars: [Char]) -> Text {
   var text = "\""
   for char in chars {

@@ -1,0 +1,45 @@
+import ./helpers { design_of, outline }
+
+fn spellings(lines: Str, form: Form) -> List<Text> { outline(find(design_of(lines), form)) }
+
+const names = "word class name / start L / continue L Mn"
+
+test "a ligature spells a keyword under NFKC, and not under NFC" {
+  expect spellings("{names} / keywords final", :nfkc)
+    == [`keyword "final" has other spellings under NFKC: "ﬁnal" "final"`]
+  expect spellings("{names} / keywords final", :nfc).is_empty()
+}
+
+test "the example is one that the scanner accepts, if there is one" {
+  expect spellings("word class name / start a..z / continue a..z ｆ / keywords if", :nfkc)
+    == [`keyword "if" has other spellings under NFKC: "iｆ" "if"`]
+}
+
+test "the Kelvin sign spells a K even under NFC" {
+  expect spellings("keywords OK", :nfc)
+    == ["keyword \"OK\" has other spellings under NFC: \"O\u{212A}\" \"OK\""]
+}
+
+test "an accent can be written apart" {
+  expect spellings("{names} / keywords für", :nfc)
+    == [`keyword "für" has other spellings under NFC: "fu\u{0308}r" "für"`]
+}
+
+test "marks can be written in another order" {
+  expect spellings("{names} / keywords q\u{323}\u{307}", :nfc) == [
+    `keyword "q\u{0323}\u{0307}" has other spellings under NFC: "q\u{0307}\u{0323}" "q\u{0323}\u{0307}"`,
+  ]
+}
+
+test "a listed token that isn't in normal form" {
+  expect spellings("{names} / keywords µ / operators ≠", :nfkd) == [
+    `keyword "µ" can't be written under NFKD, which changes it: "µ" "μ"`,
+    `operator "≠" can't be written under NFKD, which changes it: "≠" "=\u{0338}"`,
+  ]
+}
+
+test "an operator's other spelling counts only if the scanner accepts it" {
+  expect spellings("operators ==", :nfkc).is_empty()
+  expect spellings("operators == / operator class math / start ⩵", :nfkc)
+    == [`operator "==" has other spellings under NFKC: "⩵" "=="`]
+}
