@@ -1,0 +1,91 @@
+// Sorts all possible beginnings of tokens into a few states. Texts in one state are the same rule's
+// token, or nobody's, and stay alike whatever is added to them. So a search that tries one text for
+// each state has tried them all.
+import ./charset { CharSet, Range }
+import ./design { Design, Pattern, Rule }
+import ./show
+
+pub data State {
+  sample: List<Char>,  // A shortest text that leads here.
+  rule: Size?,         // The rule whose token that text is.
+  next: Map<Char, Size>,
+}
+
+// The first state is that of the empty text.
+pub type Automaton { pub readonly states: List<State> }
+
+// The rules that could still match a text, and its size as far as that matters to them.
+type Progress { rules: List<Size>, size: Size }
+
+pub fn Automaton.of(design: Design) -> Automaton {
+  chars = alphabet(design)
+  start = Progress { rules: List.filled_by(design.rules.size, at => Size(at)), size: 0 }
+  var positions = Map<Progress, Size>(), pending = Deque<(Progress, List<Char>)>()
+  positions[start] = 0
+  pending.push_back((start, []))
+
+  var states = List<State>()
+  while pending.pop_front() is some((progress, sample)) {
+    var next = Map<Char, Size>()
+    for char in chars {
+      after = advance(design.rules, progress, char) else continue
+      if not positions.has(after) {
+        positions[after] = positions.size
+        pending.push_back((after, sample + [char]))
+      }
+
+      next[char] = positions.get(after) else panic("it was just added")
+    }
+
+    rule = progress.rules.first_where(at => is_complete(design.rules[at].pattern, progress.size))
+    states.push(State { sample, rule, next })
+  }
+
+  Automaton { states }
+}
+
+// Returns none if no token begins with the text, which has to be in the automaton's own alphabet.
+pub fn Automaton.state_of(self, text: [Char]) -> Size? {
+  var state: Size = 0
+  for char in text { state = try @states[state].next.get(char) }
+  state
+}
+
+fn advance(rules: [Rule], progress: Progress, char: Char) -> Progress? {
+  left = progress.rules.filter(at => allows(rules[at].pattern, progress.size, char))
+  if left.is_empty() { return none }
+
+  // A class only cares whether the first character has been read.
+  is_counting = left.any(at => rules[at].pattern is :listed(_))
+  Progress { rules: left, size: if is_counting { progress.size + 1 } else { 1 } }
+}
+
+fn allows(pattern: Pattern, at: Size, char: Char) -> Bool {
+  match pattern {
+    :listed(spelling) => at < spelling.size and spelling[at] == char
+    :class(class) => if at == 0 { class.start.has(char) } else { class.rest.has(char) }
+  }
+}
+
+fn is_complete(pattern: Pattern, size: Size) -> Bool {
+  if pattern is :listed(spelling) { size == spelling.size } else { size > 0 }
+}
+
+// Every character of a listed token, and one from each set of others that no class tells apart.
+fn alphabet(design: Design) -> List<Char> {
+  listed = Set.of(design.listed().flat_map(((_, spelling)) => spelling)).keys()
+  tables = design.classes().flat_map(((_, class)) => {
+    both: List<CharSet> = [class.start, class.rest]
+    both
+  })
+
+  used: List<Range> = tables.flat_map(members => members.ranges)
+  var cells: List<CharSet> = [CharSet.of(used).without(CharSet.of_chars(listed))]
+  for members in tables {
+    halves =
+      cells.map(cell => cell.intersection(members)) + cells.map(cell => cell.without(members))
+    cells = halves.filter(cell => not cell.is_empty())
+  }
+
+  (listed + cells.filter_map(show.plainest)).sorted_by(char => (show.rank(char), Int(char)))
+}
