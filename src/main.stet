@@ -3,6 +3,7 @@ import cli
 import io
 import system
 import ./definition
+import ./fusions
 import ./normalization
 import ./overlaps
 import ./report { Section }
@@ -58,6 +59,7 @@ fn run(options: Options) -> u8 {
       heading: "Spellings",
       findings: design.forms.flat_map(form => spellings.find(design, form)),
     },
+    Section { heading: "Fusions", findings: fusions.find(design) },
   ]
 
   print(report.as_text(design, sections) + tables.as_text(classes))

@@ -1,0 +1,132 @@
+// Finds neighboring tokens that are misread when no space separates them.
+import ./automaton { Automaton }
+import ./charset { CharSet }
+import ./design { Design, Rule }
+import ./finding { Example, Finding, Probe }
+import ./scanner { Token }
+
+pub fn find(design: Design) -> List<Finding> {
+  (pairs(design) + longer_runs(design)).map(tokens => finding_for(design.rules, tokens))
+}
+
+// Two tokens fuse just when the first, and some start of the second, make a longer token. Returns a
+// shortest such pair for each two rules.
+fn pairs(design: Design) -> List<List<Token>> {
+  automaton = Automaton.of(design)
+  var shortest = Map<(Size, Size), List<Token>>(), endings = Map<Size, List<Ending>>()
+  for at, state in automaton.states {
+    left = state.rule else continue
+    for overrun in overruns(automaton, at) {
+      begun = automaton.state_of(overrun) else continue
+      for ending in endings.get_or_insert_by(
+        begun,
+        () => endings_of(automaton, design.rules, begun),
+      ) {
+        if design.rules[left].role == :word and design.rules[ending.rule].role == :word { continue }
+
+        pair: List<Token> = [
+          Token { rule: left, chars: state.sample },
+          Token { rule: ending.rule, chars: overrun + ending.chars },
+        ]
+
+        key = (group_of(design.rules, left), group_of(design.rules, ending.rule))
+        edit best = shortest.get_or_insert(key, pair)
+        if size_of(pair) < size_of(best) { best = pair }
+      }
+    }
+  }
+
+  shortest.entry_list().sorted_by(entry => entry.key).map(entry => entry.value)
+}
+
+fn size_of(tokens: [Token]) -> Int { tokens.sum(token => token.chars.size) }
+
+// What fuses with one keyword usually fuses with them all, so they count as one rule.
+fn group_of(rules: [Rule], at: Size) -> Size {
+  if not is_keyword(rules[at]) { return at }
+  rules.find_where(is_keyword) else panic("this rule is a keyword")
+}
+
+fn is_keyword(rule: Rule) -> Bool { rule.role == :word and rule.pattern is :listed(_) }
+
+// Each text that takes a token on to the next longer one. This ends, because a state that isn't a
+// token is partway through a listed one.
+fn overruns(automaton: Automaton, from: Size) -> List<List<Char>> {
+  var found = List<List<Char>>(), pending = Deque<(Size, List<Char>)>()
+  pending.push_back((from, []))
+  while pending.pop_front() is some((at, chars)) {
+    for char, next in automaton.states[at].next {
+      if automaton.states[next].rule is none {
+        pending.push_back((next, chars + [char]))
+      } else {
+        found.push(chars + [char])
+      }
+    }
+  }
+
+  found
+}
+
+// What to add to the beginning of a token, to make it one of this rule's.
+type Ending { rule: Size, chars: List<Char> }
+
+// A shortest ending for each rule that has one.
+fn endings_of(automaton: Automaton, rules: [Rule], from: Size) -> List<Ending> {
+  var found = Map<Size, Ending>(), seen = Set.of([from]), pending = Deque<(Size, List<Char>)>()
+  pending.push_back((from, []))
+  while pending.pop_front() is some((at, chars)) {
+    state = automaton.states[at]
+    if state.rule is some(rule) and not found.has(group_of(rules, rule)) {
+      found[group_of(rules, rule)] = Ending { rule, chars }
+    }
+
+    for char, next in state.next {
+      if not seen.has(next) {
+        seen.add(next)
+        pending.push_back((next, chars + [char]))
+      }
+    }
+  }
+
+  found.values()
+}
+
+// Three dots can make "..." although no two of them fuse. So this looks at how each listed token
+// would be read if it weren't one.
+fn longer_runs(design: Design) -> List<List<Token>> {
+  var runs = List<List<Token>>()
+  for (_, spelling) in design.listed() {
+    if spelling.size < 3 { continue }
+
+    first = scanner.best_match(design.rules, none, spelling[..spelling.size - 1])
+    var tokens: List<Token> = [Token { rule: first.rule, chars: spelling[..first.size] }]
+    tokens.append(scanner.scan(design.rules, none, spelling[first.size..]))
+    roles = tokens.filter_map(token => token.rule.map(at => design.rules[at].role))
+    has_stray = roles.size < tokens.size
+    if tokens.size >= 3 and not has_stray and roles.has(:operator) { runs.push(tokens) }
+  }
+
+  runs
+}
+
+fn finding_for(rules: [Rule], tokens: [Token]) -> Finding {
+  texts = tokens.map(token => token.chars)
+  example = Example.of(
+    rules,
+    Probe { label: "apart", text: texts.join([' ']) },
+    Probe { label: "together", text: texts.flat_map(chars => chars) },
+  ) else panic("together, the first token runs into the second")
+
+  neighbors = tokens.map(token => rules[token.rule else panic("strays are left out")])
+  titles = neighbors.map(rule => if is_keyword(rule) { "a keyword" } else { rule.title() })
+  Finding { title: "{titles.join(" then ")} can fuse", characters: swallowed(neighbors), example }
+}
+
+// The characters that continue one class and start the next, which are the ones to exclude.
+fn swallowed(neighbors: [Rule]) -> CharSet {
+  if neighbors is [Rule { pattern: :class(left), .. }, Rule { pattern: :class(right), .. }] {
+    left.rest.intersection(right.start)
+  } else {
+    CharSet.of([])
+  }
+}

@@ -1,0 +1,120 @@
+import ./charset { Range }
+import ./design { Class, Role }
+import ./helpers { design_of, outline }
+
+fn fusions_in(lines: Str) -> List<Text> { outline(find(design_of(lines))) }
+
+test "two operators that make a third, or the start of one that's longer" {
+  expect fusions_in("operators - > >> ->") == [
+    `operator "-" then operator ">" can fuse: "- >" "->"`,
+    `operator "-" then operator ">>" can fuse: "- >>" "->>"`,
+    `operator ">" then operator ">" can fuse: "> >" ">>"`,
+    `operator ">" then operator ">>" can fuse: "> >>" ">>>"`,
+  ]
+}
+
+test "operators that begin no other are safe" {
+  expect fusions_in("operators + - <= >=").is_empty()
+}
+
+test "three tokens can fuse where no two do" {
+  expect fusions_in("operators . ...") == [
+    `operator "." then operator "..." can fuse: ". ..." "...."`,
+    `operator "." then operator "." then operator "." can fuse: ". . ." "..."`,
+  ]
+}
+
+test "a name swallows an operator that can continue it, and so do all keywords" {
+  expect fusions_in("word class name / start L / continue L · / keywords do if / operators ·") == [
+    `a keyword then operator "·" can fuse: "do ·" "do·"`,
+    `<name> then operator "·" can fuse: "a ·" "a·"`,
+  ]
+}
+
+test "two classes' finding has the characters to exclude" {
+  lines = "word class name / start a / continue a ∞ ∂ / operator class math / start Sm"
+  expect find(design_of(lines)).map(found => found.characters) == [CharSet.of_chars(['∂', '∞'])]
+}
+
+test "two words aren't reported" {
+  expect fusions_in("word class name / start L / continue L / keywords if").is_empty()
+}
+
+// A small world: designs over three characters, where every short token can be tried.
+type Letter = Int where 0 <= it <= 2
+type Sketch = listed(Role, Letter, Letter?, Letter?) | class(Role, [Bool; 3], [Bool; 3])
+type Sketches = List<Sketch> where it.size <= 6
+
+const letters = ['a', 'b', 'c']
+
+fn set_of(members: [Bool; 3]) -> CharSet {
+  var chars = List<Char>()
+  for at, is_member in members {
+    if is_member { chars.push(letters[at]) }
+  }
+
+  CharSet.of_chars(chars)
+}
+
+fn design_from(sketches: [Sketch]) -> Design {
+  var listed = List<Rule>(), classes = List<Rule>()
+  for sketch in sketches {
+    match sketch {
+      :listed(role, first, second, third) => {
+        var chars: List<Char> = [letters[first]]
+        if second is some(at) { chars.push(letters[at]) }
+        if third is some(at) { chars.push(letters[at]) }
+        listed.push(Rule { role, pattern: :listed(chars) })
+      }
+      :class(role, start, rest) => {
+        class = Class { name: "c{classes.size}", start: set_of(start), rest: set_of(rest) }
+        classes.push(Rule { role, pattern: :class(class) })
+      }
+    }
+  }
+
+  Design { rules: listed + classes, forms: [] }
+}
+
+fn short_tokens(rules: [Rule]) -> List<Token> {
+  var tokens = List<Token>(), texts: List<List<Char>> = [[]]
+  for _ in 0..4 {
+    texts = texts.flat_map(text => letters.map(letter => text + [letter]))
+    for text in texts {
+      if scanner.scan(rules, none, text) is [only] and only.rule is not none { tokens.push(only) }
+    }
+  }
+
+  tokens
+}
+
+fn rule_of(rules: [Rule], token: Token) -> Rule { rules[token.rule else panic("a stray")] }
+
+fn name_of(rule: Rule) -> Text {
+  if rule.kind() == "keyword" { "keyword" } else { rule.title() }
+}
+
+test "every pair that fuses is found, and every one that's found fuses" (sketches: Sketches) {
+  set_time_limit(120s)
+  design = design_from(sketches)
+  rules = design.rules
+  var reported = Set<(Text, Text)>()
+  for found in find(design) {
+    apart = found.example.first.tokens
+    expect found.example.second.tokens[0].chars.size > apart[0].chars.size
+    if apart is [left, right] {
+      reported.add((name_of(rule_of(rules, left)), name_of(rule_of(rules, right))))
+    }
+  }
+
+  tokens = short_tokens(rules)
+  for left in tokens {
+    for right in tokens {
+      if rule_of(rules, left).role == :word and rule_of(rules, right).role == :word { continue }
+
+      if scanner.scan(rules, none, left.chars + right.chars) != [left, right] {
+        expect reported.has((name_of(rule_of(rules, left)), name_of(rule_of(rules, right))))
+      }
+    }
+  }
+}
