@@ -1,4 +1,4 @@
-// tokencheck [--tables] [FILE]
+// tokencheck [--all] [--tables] [FILE]
 import cli
 import io
 import system
@@ -14,6 +14,7 @@ import ./ucd { Categories, Ucd }
 // Checks a language's token design for overlaps, normalization surprises and tokens that fuse.
 data Options {
   file: cli.FileOrDash?,  // the design, or standard input if there's none
+  all: Bool,              // list every character that has a problem
   tables: Bool,           // print only the range tables, as JSON
 }
 
@@ -62,7 +63,7 @@ fn run(options: Options) -> u8 {
     Section { heading: "Fusions", findings: fusions.find(design) },
   ]
 
-  print(report.as_text(design, sections) + tables.as_text(classes))
+  print(report.as_text(design, sections, options.all) + tables.as_text(classes))
   if sections.all(section => section.findings.is_empty()) { 0 } else { 1 }
 }
 

@@ -54,6 +54,15 @@ test "a problem is shown with its two readings, and ends the run with 1" with sc
   })
 }
 
+test "--all lists the characters that a long list leaves out" with scenarios {
+  input = "word class a\nstart a c e g i k m\nword class b\nstart a..z\nnormalize NFC"
+  listed = "  7 characters: 0061 0063 0065 0067 0069 006B"
+  with_tool(() => {
+    expect run_command("", input: input).stdout.contains("{listed} and more (see --all)\n")
+    expect run_command("--all", input: input).stdout.contains("{listed} 006D\n")
+  })
+}
+
 test "--tables prints only JSON" with scenarios {
   name = `{"name":"name","start":[[97,112],[114,122]],"continue":[[48,57],[95,95],[97,122]]}`
   stdout = "\{\"unicode\":\"{Ucd.version()}\",\"classes\":[{name}]}\n"

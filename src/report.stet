@@ -10,7 +10,7 @@ import ./ucd { Ucd }
 
 pub data Section { heading: Text, findings: List<Finding> }
 
-pub fn as_text(design: Design, sections: [Section]) -> Text {
+pub fn as_text(design: Design, sections: [Section], lists_all: Bool) -> Text {
   problems = sections.sum(section => section.findings.size).with_noun("problem", "problems")
   forms = design.forms.map(form => form.label).join(" and ")
   var text = "{problems}, by Unicode {Ucd.version()} under {forms}\n"
@@ -19,7 +19,7 @@ pub fn as_text(design: Design, sections: [Section]) -> Text {
 
     for found in section.findings {
       text.add("\n{found.title}\n")
-      if not found.characters.is_empty() { text.add("  {summary(found.characters)}\n") }
+      if not found.characters.is_empty() { text.add("  {summary(found.characters, lists_all)}\n") }
       for line in readings(design.rules, found.example) + names(found.example) {
         text.add("  {line}\n")
       }
@@ -31,9 +31,10 @@ pub fn as_text(design: Design, sections: [Section]) -> Text {
 
 const ranges_shown = 6
 
-fn summary(characters: CharSet) -> Text {
-  shown = characters.ranges.first_items(ranges_shown).map(tables.range_text).join(" ")
-  more = if characters.ranges.size > ranges_shown { " and more" } else { "" }
+fn summary(characters: CharSet, lists_all: Bool) -> Text {
+  limit = if lists_all { characters.ranges.size } else { ranges_shown }
+  shown = characters.ranges.first_items(limit).map(tables.range_text).join(" ")
+  more = if characters.ranges.size > limit { " and more (see --all)" } else { "" }
   "{characters.count().with_noun("character", "characters")}: {shown}{more}"
 }
 
