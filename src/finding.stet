@@ -9,6 +9,8 @@ pub data Probe { label: Text, text: List<Char>, favorite: Size? = none }
 
 pub data Reading { probe: Probe, tokens: List<Token> }
 
+pub fn Reading.is_refused(self) -> Bool { @tokens.any(token => token.rule is none) }
+
 pub type Example { pub readonly first: Reading, pub readonly second: Reading }
   claim @first.tokens != @second.tokens
 

@@ -1,7 +1,7 @@
 // Finds characters that change class under normalization, alone or inside a token.
 import ./charset { CharSet, Range }
 import ./design { Class, Design, Rule }
-import ./finding { Example, Finding, Probe }
+import ./finding { Example, Finding, Probe, Reading }
 import ./scanner { Token }
 import ./show
 import ./ucd { Form, Rewrite, Ucd }
@@ -32,11 +32,14 @@ pub fn find(design: Design, form: Form) -> List<Finding> {
     }
   }
 
-  groups.map((heading, group) => Finding {
+  findings = groups.map((heading, group) => Finding {
     title: heading,
     characters: CharSet.of_chars(group.chars),
     example: group.example,
   })
+
+  // Changes to text that's valid as written do the most harm, so they come first.
+  findings.sorted_by(found => found.example.first.is_refused())
 }
 
 pub fn before_and_after(rules: [Rule], form: Form, written: Str, normal: Str) -> Example? {
@@ -52,7 +55,8 @@ fn change(rules: [Rule], form: Form, written: Str, normal: Str) -> Example? {
   example = try before_and_after(rules, form, written, normal)
   before = example.first.tokens.map(token => token.rule)
   after = example.second.tokens.map(token => token.rule)
-  if before == after or (before.has(none) and after.has(none)) { none } else { example }
+  is_always_refused = example.first.is_refused() and example.second.is_refused()
+  if before == after or is_always_refused { none } else { example }
 }
 
 fn change_inside(rules: [Rule], form: Form, rewrite: Rewrite, context: Context) -> Example? {
@@ -107,16 +111,16 @@ fn plainest_few(members: CharSet) -> List<Char> {
 fn is_one_char(rewrite: Rewrite) -> Bool { rewrite.written.char_count() == 1 }
 
 fn title(rules: [Rule], form: Form, rewrite: Rewrite, example: Example) -> Text {
-  before = outcome(rules, example.first.tokens)
-  after = outcome(rules, example.second.tokens)
+  before = outcome(rules, example.first)
+  after = outcome(rules, example.second)
   how = if is_one_char(rewrite) { "" } else { ", when a character is written in parts" }
   "{form.label} turns {before} into {if after == before { "a different " } else { "" }}{after}{how}"
 }
 
-fn outcome(rules: [Rule], tokens: [Token]) -> Text {
-  if tokens.any(token => token.rule is none) { return "invalid text" }
+fn outcome(rules: [Rule], reading: Reading) -> Text {
+  if reading.is_refused() { return "invalid text" }
 
-  match tokens {
+  match reading.tokens {
     [] => "white space"
     [Token { rule: some(at), .. }] => rules[at].kind()
     else => "token sequence"

@@ -58,3 +58,8 @@ test "characters that change alike share a finding" {
   expect pluses.title == "NFKC turns invalid text into operator"
   expect pluses.characters == CharSet.of_chars("⁺₊\u{FB29}﹢＋".char_list())
 }
+
+test "changes to valid text come first" {
+  expect find(design_of("operators + ＋"), :nfkc)[0].title
+    == "NFKC turns operator into a different operator"
+}

@@ -44,14 +44,14 @@ fn alternatives(
 
     // Most operators have a wide form that no class takes. One normalization finding has them all.
     example = example_of(rules, form, candidate.text, text)
-    if rule.role == :operator and is_refused(example) { continue }
+    if rule.role == :operator and example.first.is_refused() { continue }
 
     examples.push(example)
     if candidate.char is some(char) { chars.push(char) }
   }
 
   // A spelling that the scanner accepts does the most harm, since it silently changes meaning.
-  example = try examples.min_by(each => (is_refused(each), each.first.probe.text.size))
+  example = try examples.min_by(each => (each.first.is_refused(), each.first.probe.text.size))
   title = "{rule.title()} has other spellings under {form.label}"
   Finding { title, characters: CharSet.of_chars(chars), example }
 }
@@ -87,5 +87,3 @@ fn example_of(rules: [Rule], form: Form, written: Str, normal: Str) -> Example {
   before_and_after(rules, form, written, normal)
     else panic("only one of the two texts is the listed token")
 }
-
-fn is_refused(example: Example) -> Bool { example.first.tokens.any(token => token.rule is none) }
