@@ -116,8 +116,7 @@ fn ranges_of(words: [Str], categories: Categories) -> List<Range> {
 fn Draft.add_listed(edit self, words: [Str], role: Role) {
   @is_class_open = false
   for word in words {
-    is_quoted = word.size > 2 and word.starts_with("'") and word.ends_with("'")
-    spelling: Spelling = (if is_quoted { word[1..word.size - 1] } else { word }).char_list()
+    spelling = items.parse_spelling(word) catch e { fail bad_word(word, e.message) }
     if @listed.has(spelling) { fail bad_word(word, "is already listed") }
     @listed[spelling] = role
   }

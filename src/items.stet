@@ -1,10 +1,12 @@
 // The words that name characters in a design: Lu, L, _, '#', U+03BB, a..z and U+0370..U+03FF.
 import ./charset { Code, Range }
+import ./design { Spelling }
 import ./ucd { Categories }
 
 pub table BadItem  | message: Str {
   unknown_category | "isn't a general category. For the letter itself, use quotes, as in 'A'"
   malformed        | "isn't a category, a character or a range, such as Lu, U+03BB or a..z"
+  not_one_char     | "isn't one character's number. For the text itself, use single quotes"
   too_high         | "is past U+10FFFF"
   backward         | "ends before it starts"
 }
@@ -20,6 +22,18 @@ pub fn parse(word: Str, categories: Categories) -> List<Range> {
   if not after_last.is_empty() { fail BadItem.malformed }
   if last < first { fail BadItem.backward }
   [Range { first, last }]
+}
+
+// A keyword or an operator is bare, in quotes, or the number of its one character.
+pub fn parse_spelling(word: Str) -> Spelling {
+  if word.starts_with("U+") {
+    (code, rest) = leading_code(word)
+    if not rest.is_empty() { fail BadItem.not_one_char }
+    return [Char.of(u32(code)) else fail BadItem.not_one_char]
+  }
+
+  is_quoted = word.size > 2 and word.starts_with("'") and word.ends_with("'")
+  (if is_quoted { word[1..word.size - 1] } else { word }).char_list()
 }
 
 const hex_digits = ascii_set("0123456789ABCDEFabcdef")

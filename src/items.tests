@@ -23,3 +23,9 @@ test "mistakes are refused" {
   expect ends_of("U+110000") fails :too_high
   expect ends_of("z..a") fails :backward
 }
+
+test "a listed token may be given by its number" {
+  expect parse_spelling(each("≤", "'≤'", "U+2264")) == ['≤']
+  expect parse_spelling("'U+1'") == ['U', '+', '1']
+  expect parse_spelling(each("U+D800", "U+41..U+5A")) fails :not_one_char
+}
