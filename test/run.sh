@@ -19,8 +19,13 @@ expect_text() {
 }
 
 printf 'word class greek\n  start α..ω except λ\n' > design
-expect_exit 0 "$PROGRAM" design
+expect_exit 1 "$PROGRAM" design
+expect_text out 'U+00B5 is MICRO SIGN'
 expect_text out '03B1..03BA 03BC..03C9'
+
+printf 'normalize NFD\n' | cat design - > clean
+expect_exit 0 "$PROGRAM" clean
+expect_text out '0 problems'
 
 expect_exit 0 "$PROGRAM" --tables design
 expect_text out '"start":[[945,954],[956,969]]'
