@@ -1,0 +1,149 @@
+#!/usr/bin/env python3
+"""Checks the built program's reports against a plain model of the spec that shares no code with it.
+
+Every table is compared code point by code point, and every printed example is scanned again.
+"""
+import json
+import os
+import random
+import re
+import subprocess
+import unicodedata
+
+BY_CATEGORY = {}
+for code in range(0x110000):
+    BY_CATEGORY.setdefault(unicodedata.category(chr(code)), set()).add(code)
+
+ITEMS = """L Lu Ll Lm Mn Nd No Sm So Po Zs Cs a..z 0..9 α..ω U+0370..U+03FF U+2070..U+209F
+    U+2200..U+22FF U+D000..U+E100 U+10FFF0..U+10FFFF _ · + = < λ μ é ∂""".split()
+KEYWORDS = "if let final für λ μ µ OK".split()
+OPERATORS = r'+ - = == < <- -> > <=> . ... · ≠ ∬ ∫ mod " \ U+0338'.split()
+QUOTED = r'"(?:[^"\\]|\\.)*"'
+
+
+def code_of(word):
+    return int(word[2:], 16) if word.startswith("U+") else ord(word)
+
+
+def codes_of(items):
+    codes = set()
+    for item in items:
+        if re.fullmatch("[A-Z][a-z]?", item):
+            codes.update(*(members for name, members in BY_CATEGORY.items() if name.startswith(item)))
+        else:
+            ends = item.split("..")
+            codes.update(range(code_of(ends[0]), code_of(ends[-1]) + 1))
+    return codes - BY_CATEGORY["Cs"]
+
+
+class Design:
+    def __init__(self, rng):
+        keywords, operators = rng.sample(KEYWORDS, 3), rng.sample(OPERATORS, 8)
+        self.listed = {word: "keyword" for word in keywords}
+        self.listed |= {chr(code_of(w)) if w.startswith("U+") else w: "operator" for w in operators}
+        self.form = rng.choice(["NFC", "NFD", "NFKC", "NFKD"])
+        lines = [["normalize", self.form], ["keywords", *keywords], ["operators", *operators]]
+        self.classes = {}
+        for name in "abc":
+            start, rest, banned = rng.sample(ITEMS, 3), rng.sample(ITEMS, 3), rng.sample(ITEMS, 2)
+            body = [["start", *start], ["continue", *rest], ["except", *banned]]
+            lines += [[rng.choice(["word", "operator"]), "class", name], *rng.sample(body, 3)]
+            self.classes[f"<{name}>"] = [codes_of(items) - codes_of(banned) for items in (start, rest)]
+        self.text = "\n".join(map(" ".join, lines))
+
+    def kinds_of(self, text):
+        kinds = [self.listed[text]] if text in self.listed else []
+        for kind, (start, rest) in self.classes.items():
+            if ord(text[0]) in start and all(ord(char) in rest for char in text[1:]):
+                kinds.append(kind)
+        return kinds
+
+    def scan(self, text, favorite=None):
+        tokens = []
+        while text:
+            size = next((n for n in range(len(text), 0, -1) if self.kinds_of(text[:n])), 1)
+            kinds = self.kinds_of(text[:size])
+            if kinds or text[0] != " ":
+                tokens.append((favorite if favorite in kinds else [*kinds, "stray"][0], text[:size]))
+            text = text[size:]
+        return tokens
+
+
+def run(design, *options):
+    done = subprocess.run([os.environ["PROGRAM"], *options], input=design.text.encode(), capture_output=True)
+    assert done.stderr == b"", done.stderr
+    return done.returncode, done.stdout.decode()
+
+
+def unquote(quoted):
+    return re.sub(r"\\u\{(\w+)\}|\\(.)", lambda m: m[2] or chr(int(m[1], 16)), quoted[1:-1])
+
+
+def parse_ranges(text):
+    return [[int(word.split("..")[end], 16) for end in (0, -1)] for word in text.split()]
+
+
+def expand(ranges):
+    return {code for first, last in ranges for code in range(first, last + 1)}
+
+
+def check_tables(design, report):
+    code, output = run(design, "--tables")
+    tables = json.loads(output)
+    assert code == 0 and tables["unicode"] == unicodedata.unidata_version
+    assert [f"<{table['name']}>" for table in tables["classes"]] == list(design.classes)
+    for table in tables["classes"]:
+        for part, expected in zip(["start", "continue"], design.classes[f"<{table['name']}>"]):
+            ranges = table[part]
+            assert expand(ranges) == expected
+            assert all(before[1] + 1 < after[0] for before, after in zip(ranges, ranges[1:]))
+            printed = re.search(rf"^<{table['name']}> {part}: .*\n((?:  .*\n)*)", report, re.M)
+            assert parse_ranges(printed[1] if printed else "") == ranges
+
+
+def check_examples(design, report):
+    readings = []
+    for label, quoted, listing in re.findall(rf"^  (\S.*?)  +({QUOTED})  +reads as  (.*)$", report, re.M):
+        tokens = [(kind, unquote(text)) for kind, text in re.findall(rf"(\S+) ({QUOTED})(?:, |$)", listing)]
+        favorite = label.split()[1] if label.startswith("if ") else None
+        assert tokens == design.scan(unquote(quoted), favorite), (label, quoted, listing)
+        readings.append((label, unquote(quoted), tokens))
+
+    assert len(readings) == 2 * int(report.split()[0].replace(",", ""))
+    for (label, first, first_tokens), (_, second, second_tokens) in zip(readings[::2], readings[1::2]):
+        assert first_tokens != second_tokens
+        if label == "as written":
+            assert unicodedata.normalize(design.form, first) == second
+        elif label == "apart":
+            assert first.replace(" ", "") == second.replace(" ", "")
+        else:
+            assert first == second
+    return len(readings) // 2
+
+
+def check_no_change_is_missed(design, report):
+    """Every character that's a token, and is read differently once normalized, has to be listed."""
+    lists = re.findall(r"^NF.* turns .*\n  \S+ characters?: (.*)$", report, re.M)
+    reported = expand(parse_ranges(" ".join(lists)))
+    for code in set().union(*(start for start, _ in design.classes.values())) - reported:
+        normal = unicodedata.normalize(design.form, chr(code))
+        if normal != chr(code):
+            assert [kind for kind, _ in design.scan(normal)] == design.kinds_of(chr(code))[:1], hex(code)
+
+
+examples = 0
+for seed in range(16):
+    design = Design(random.Random(seed))
+    try:
+        code, report = run(design, "--all")
+        check_tables(design, report)
+        check_no_change_is_missed(design, report)
+        found = check_examples(design, report)
+        assert code == (1 if found else 0)
+        examples += found
+    except AssertionError:
+        print(design.text)
+        raise
+
+assert examples > 200, examples
+print(examples, "examples checked")
