@@ -23,7 +23,8 @@ expect_exit 1 "$PROGRAM" design
 expect_text out 'U+00B5 is MICRO SIGN'
 expect_text out '03B1..03BA 03BC..03C9'
 
-printf 'normalize NFD\n' | cat design - > clean
+# U+1FBE normalizes to iota, so a class with one needs the other too.
+printf '  start U+1FBE\nnormalize NFD\n' | cat design - > clean
 expect_exit 0 "$PROGRAM" clean
 expect_text out '0 problems'
 
