@@ -17,16 +17,22 @@ fn pairs(design: Design) -> List<List<Token>> {
   for at, state in automaton.states {
     left = state.rule else continue
     for overrun in overruns(automaton, at) {
-      begun = automaton.state_of(overrun) else continue
+      begun = automaton.state_of(overrun.chars) else continue
       for ending in endings.get_or_insert_by(
         begun,
         () => endings_of(automaton, design.rules, begun),
       ) {
-        if design.rules[left].role == :word and design.rules[ending.rule].role == :word { continue }
+        if not is_reported(
+          design.rules[left],
+          design.rules[ending.rule],
+          design.rules[overrun.rule],
+        ) {
+          continue
+        }
 
         pair: List<Token> = [
           Token { rule: left, chars: state.sample },
-          Token { rule: ending.rule, chars: overrun + ending.chars },
+          Token { rule: ending.rule, chars: overrun.chars + ending.chars },
         ]
 
         key = (group_of(design.rules, left), group_of(design.rules, ending.rule))
@@ -39,6 +45,17 @@ fn pairs(design: Design) -> List<List<Token>> {
   shortest.entry_list().sorted_by(entry => entry.key).map(entry => entry.value)
 }
 
+fn is_reported(left: Rule, right: Rule, fused: Rule) -> Bool {
+  if are_words(left, right) { return false }
+
+  // If a class swallows what follows an operator, the operator is one of that class's tokens. The
+  // class's own finding stands for all such operators, or there'd be one for every two of them.
+  is_operator = left.role == :operator and left.pattern is :listed(_)
+  not (is_operator and fused.pattern is :class(_) and not are_words(fused, right))
+}
+
+fn are_words(left: Rule, right: Rule) -> Bool { left.role == :word and right.role == :word }
+
 fn size_of(tokens: [Token]) -> Int { tokens.sum(token => token.chars.size) }
 
 // What fuses with one keyword usually fuses with them all, so they count as one rule.
@@ -49,26 +66,26 @@ fn group_of(rules: [Rule], at: Size) -> Size {
 
 fn is_keyword(rule: Rule) -> Bool { rule.role == :word and rule.pattern is :listed(_) }
 
+// What to add to the beginning of a token, to make it one of this rule's.
+type Ending { rule: Size, chars: List<Char> }
+
 // Each text that takes a token on to the next longer one. This ends, because a state that isn't a
 // token is partway through a listed one.
-fn overruns(automaton: Automaton, from: Size) -> List<List<Char>> {
-  var found = List<List<Char>>(), pending = Deque<(Size, List<Char>)>()
+fn overruns(automaton: Automaton, from: Size) -> List<Ending> {
+  var found = List<Ending>(), pending = Deque<(Size, List<Char>)>()
   pending.push_back((from, []))
   while pending.pop_front() is some((at, chars)) {
     for char, next in automaton.states[at].next {
-      if automaton.states[next].rule is none {
-        pending.push_back((next, chars + [char]))
+      if automaton.states[next].rule is some(rule) {
+        found.push(Ending { rule, chars: chars + [char] })
       } else {
-        found.push(chars + [char])
+        pending.push_back((next, chars + [char]))
       }
     }
   }
 
   found
 }
-
-// What to add to the beginning of a token, to make it one of this rule's.
-type Ending { rule: Size, chars: List<Char> }
 
 // A shortest ending for each rule that has one.
 fn endings_of(automaton: Automaton, rules: [Rule], from: Size) -> List<Ending> {

@@ -36,6 +36,12 @@ test "two classes' finding has the characters to exclude" {
   expect find(design_of(lines)).map(found => found.characters) == [CharSet.of_chars(['∂', '∞'])]
 }
 
+test "a class stands for the listed operators that it matches" {
+  expect find(design_of("operator class run / start + * / continue * / operators + *"))
+      .map(found => found.title)
+    == [`<run> then operator "*" can fuse`, `<run> then <run> can fuse`]
+}
+
 test "two words aren't reported" {
   expect fusions_in("word class name / start L / continue L / keywords if").is_empty()
 }
@@ -94,6 +100,19 @@ fn name_of(rule: Rule) -> Text {
   if rule.kind() == "keyword" { "keyword" } else { rule.title() }
 }
 
+// A listed operator may be reported as a token of the class that runs on into its neighbor.
+fn names_for(rules: [Rule], left: Token, right: Token) -> List<Text> {
+  rule = rule_of(rules, left)
+  longer = scanner.scan(rules, none, left.chars + right.chars[..1])
+  if rule.kind() == "operator"
+      and longer is [fused]
+      and rule_of(rules, fused).pattern is :class(_) {
+    return [name_of(rule), name_of(rule_of(rules, fused))]
+  }
+
+  [name_of(rule)]
+}
+
 test "every pair that fuses is found, and every one that's found fuses" (sketches: Sketches) {
   set_time_limit(120s)
   design = design_from(sketches)
@@ -113,7 +132,8 @@ test "every pair that fuses is found, and every one that's found fuses" (sketche
       if rule_of(rules, left).role == :word and rule_of(rules, right).role == :word { continue }
 
       if scanner.scan(rules, none, left.chars + right.chars) != [left, right] {
-        expect reported.has((name_of(rule_of(rules, left)), name_of(rule_of(rules, right))))
+        right_name = name_of(rule_of(rules, right))
+        expect names_for(rules, left, right).any(name => reported.has((name, right_name)))
       }
     }
   }
