@@ -15,3 +15,24 @@
 4. Every example really produces the two readings shown, and they differ.
 5. A reading is what a longest-match scanner would make of the text.
 6. If two of my tokens fuse, and one is an operator, I'm told.
+
+## Other rules
+- The Unicode version is that of the Python that the program was built with. Each report names it.
+- Surrogates (U+D800..U+DFFF) aren't characters, so no table has them, even if a range spans them.
+- An exclusion doesn't affect listed tokens, so `λ` can be left out of names and be a keyword.
+- A `keywords`, `operators` or `normalize` line ends the class above it.
+- A class needs a `start` line, but exclusions may leave its table empty.
+- A token can't be listed twice. One of a single character may be listed by number, as `U+2264`.
+- A space that no class takes separates tokens. Tabs and line ends are like any other character.
+- A class that matches a keyword isn't an overlap. To reserve an operator, list it as a keyword.
+- Characters that change in the same way share a finding. Text that's invalid both before and after
+  normalization isn't reported. Text that becomes valid is, after the changes to valid text.
+- Normalization is tried on each character and on its full canonical decomposition, alone and after
+  the start of each class. Other sequences aren't tried.
+- A spelling's finding lists the characters that can stand for a part of the token, or that can be
+  written in parts. An operator's other spellings count only if the scanner accepts them as written.
+- There's one fusion finding for each two rules. All keywords count as one rule, and a class that
+  swallows a neighbor stands for the listed operators that it matches.
+- Three or more tokens are reported only when they spell a listed token exactly, as `. . .` does.
+- `--tables` looks for no problems, so it exits with 0 for any design that can be read.
+- Marks and invisible characters are printed as `\u{0301}`.
