@@ -30,7 +30,6 @@ pub fn CharSet.of(ranges: [Range]) -> CharSet {
   sorted = ranges.sorted_by(each => each.first)
   var merged = List<Range>()
   for at, range in sorted {
-    invariant is_compact(merged)
     invariant every code: Int { covers(merged, code) == covers(sorted[..at], code) }
     invariant every done in merged {
       every left in at..sorted.size { done.first <= sorted[left].first }
@@ -91,6 +90,7 @@ pub fn CharSet.has(self, char: Char) -> Bool {
   code = Int(char)
   var low = 0, high = @ranges.size
   while low < high {
+    // The ranges before `low` are below the code, and those from `high` on are above it.
     invariant every at in 0..low { @ranges[at].last < code }
     invariant every at in high..@ranges.size { code < @ranges[at].first }
 

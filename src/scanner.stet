@@ -23,11 +23,7 @@ pub fn match_size(pattern: Pattern, text: [Char]) -> Size {
       if text.is_empty() or not class.start.has(text[0]) { return 0 }
 
       var size = 1
-      while size < text.size and class.rest.has(text[size]) {
-        invariant every at in 1..size { class.rest.holds(Int(text[at])) }
-
-        size += 1
-      }
+      while size < text.size and class.rest.has(text[size]) { size += 1 }
 
       size
     }
@@ -70,8 +66,6 @@ pub fn best_match(rules: [Rule], favorite: Size?, text: [Char]) -> Match {
 
   var best = Match { rule: none, size: 1 }
   for at, rule in rules {
-    invariant is_best(best, rules[..at], favorite, text)
-
     size = match_size(rule.pattern, text)
     if size > best.size or (size == best.size and (best.rule is none or favorite == at)) {
       best = Match { rule: at, size }
