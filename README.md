@@ -63,7 +63,7 @@ Proved:
 - At any place in a text, the scanner picks the longest match, and breaks ties as described.
 
 Checked for every example as it's made: its two readings differ. It's proved that no example can
-skip that check, and that its readings are the scanner's for its two texts.
+skip that check, and that the one function that makes examples gives the scanner's own readings.
 
 Only tested:
 - Reading the design into ranges, Python's answers, the scanner's loop from one token to the next,
