@@ -77,13 +77,58 @@ pub fn best_match(rules: [Rule], favorite: Size?, text: [Char]) -> Match {
 
 pub data Token { rule: Size?, chars: List<Char> }
 
-// A space that no rule takes only separates tokens, so it's left out.
+// Whether the tokens are the best matches, one after another, from the start of the text to `end`.
+// Nothing lies between them but spaces that no rule takes.
+pub spec fn reads_to(
+  tokens: [Token],
+  rules: [Rule],
+  favorite: Size?,
+  text: [Char],
+  end: Int,
+) -> Bool {
+  decreases end
+
+  if not (1 <= end <= text.size) { return end == 0 and tokens.is_empty() }
+  if is_gap(rules, text[end - 1..]) and reads_to(tokens, rules, favorite, text, end - 1) {
+    return true
+  }
+
+  last = tokens.last() else return false
+  start = end - last.chars.size
+  0 <= start < end
+    and last.chars == text[start..end]
+    and is_best(Match { rule: last.rule, size: last.chars.size }, rules, favorite, text[start..])
+    and not is_gap(rules, text[start..])
+    and reads_to(tokens[..tokens.size - 1], rules, favorite, text, start)
+}
+
+// Whether the text begins with a space that no rule takes, which only separates tokens.
+spec fn is_gap(rules: [Rule], text: [Char]) -> Bool {
+  text.first() == ' ' and is_best(Match { rule: none, size: 1 }, rules, none, text)
+}
+
+pub spec fn joined(tokens: [Token]) -> [Char] { tokens.flat_map(token => token.chars) }
+
+spec fn without_spaces(text: [Char]) -> [Char] { text.filter(char => char != ' ') }
+
 pub fn scan(rules: [Rule], favorite: Size?, text: [Char]) -> List<Token> {
+  claim reads_to(result, rules, favorite, text, text.size)
+
+  // Apart from spaces, no character is lost, made up, repeated or moved.
+  claim without_spaces(joined(result)) == without_spaces(text)
+
   var tokens = List<Token>(), at = 0
   while at < text.size {
+    invariant reads_to(tokens, rules, favorite, text, at)
+    invariant without_spaces(joined(tokens)) == without_spaces(text[..at])
+
     found = best_match(rules, favorite, text[at..])
+    prove text[..at + found.size] == text[..at] + text[at..at + found.size]
+    prove is_gap(rules, text[at..]) == (found.rule is none and text[at] == ' ')
     if found.rule is not none or text[at] != ' ' {
+      spec before = tokens
       tokens.push(Token { rule: found.rule, chars: text[at..at + found.size] })
+      prove tokens[..tokens.size - 1] == before
     }
 
     at += found.size
