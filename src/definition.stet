@@ -1,8 +1,11 @@
 // Reads a design from its text. README.md describes the format.
+part proofs/definition
+
 import unicode
-import ./charset { Range }
+import ./charset { Range, covers }
 import ./design { Class, Design, Members, Role, Rule, Spelling }
 import ./items
+import ./meaning { excludes, has_exact_tables, has_nothing_excluded, includes, names, opens_class }
 import ./show
 import ./ucd { Categories, Form }
 
@@ -32,9 +35,21 @@ type Draft {
 }
 
 pub fn parse(text: Str, categories: Categories) -> Design {
+  claim if succeeds { has_exact_tables(result.rules, lines_of(text), categories) }
+  claim if succeeds {
+    has_nothing_excluded(result.rules, lines_of(text), categories)
+  }
+
+  lines = lines_of(text)
   var draft = Draft {}
-  for at, line in text.trim_prefix("\u{FEFF}").lines() {
-    draft.add_line(at + 1, line.words().list(), categories) catch e {
+  for at, words in lines {
+    invariant draft.classes.size == lines[..at].count(opens_class)
+    invariant every class in 0..draft.classes.size {
+      has_gathered(draft.classes[class].start, lines, at, class, "start", categories)
+        and has_gathered(draft.classes[class].rest, lines, at, class, "continue", categories)
+    }
+
+    draft.add_line(at + 1, words, categories) catch e {
       fail Mistake { line: at + 1, message: e.message }
     }
   }
@@ -42,7 +57,13 @@ pub fn parse(text: Str, categories: Categories) -> Design {
   draft.finish()
 }
 
+pub fn lines_of(text: Str) -> List<List<Str>> {
+  text.trim_prefix("\u{FEFF}").lines().map(line => line.words().list())
+}
+
 fn Draft.add_line(edit self, line: Int, words: [Str], categories: Categories) {
+  claim if succeeds { has_read_line(old @classes, @classes, words, categories) }
+
   directive = words.first() else return
   if directive.starts_with("#") { return }
 
@@ -55,7 +76,7 @@ fn Draft.add_line(edit self, line: Int, words: [Str], categories: Categories) {
   match words {
     ["word", "class", name] => @open_class(line, name, :word)
     ["operator", "class", name] => @open_class(line, name, :operator)
-    ["start" | "continue" | "except", _, ..] => @add_members(directive, operands, categories)
+    ["start" | "continue" | "except", _, ..] => @add_members(words, categories)
     ["keywords", _, ..] => @add_listed(operands, :word)
     ["operators", _, ..] => @add_listed(operands, :operator)
     ["normalize", _, ..] => @add_forms(operands)
@@ -79,15 +100,21 @@ fn Draft.open_class(edit self, line: Int, name: Str, role: Role) {
   @is_class_open = true
 }
 
-fn Draft.add_members(edit self, directive: Str, words: [Str], categories: Categories) {
+fn Draft.add_members(edit self, words: [Str], categories: Categories) {
+  require words.size > 0
+  proved require words[0] is "start" | "continue" | "except"
+  claim if succeeds { has_added_to_last(old @classes, @classes, words, categories) }
+
+  directive = words[0]
+  operands = words[1..]
   if not @is_class_open { fail bad_word(directive, "isn't under a class") }
 
   edit class = @classes[@classes.size - 1]
   match directive {
-    "start" => add_to_table(edit class.start, words, categories)
-    "continue" => add_to_table(edit class.rest, words, categories)
+    "start" => add_to_table(edit class.start, operands, categories)
+    "continue" => add_to_table(edit class.rest, operands, categories)
     else => {
-      excluded = ranges_of(words, categories)
+      excluded = ranges_of(operands, categories)
       class.start.excluded.extend(excluded)
       class.rest.excluded.extend(excluded)
     }
@@ -105,8 +132,14 @@ fn add_to_table(edit members: Members, words: [Str], categories: Categories) {
 }
 
 fn ranges_of(words: [Str], categories: Categories) -> List<Range> {
+  claim if succeeds {
+    every code: Int { covers(result, code) == names(words, categories, code) }
+  }
+
   var ranges = List<Range>()
-  for word in words {
+  for at, word in words {
+    invariant every code: Int { covers(ranges, code) == names(words[..at], categories, code) }
+
     ranges.extend(items.parse(word, categories) catch e { fail bad_word(word, e.message) })
   }
 
@@ -132,6 +165,8 @@ fn Draft.add_forms(edit self, words: [Str]) {
 }
 
 fn Draft.finish(self) -> Design {
+  claim if succeeds { are_expanded(@classes, result.rules) }
+
   var rules = @listed.map((spelling, role) => Rule { role, pattern: :listed(spelling) })
   for draft in @classes {
     if draft.start.included.is_empty() {

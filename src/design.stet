@@ -55,10 +55,18 @@ pub fn Members.expand(self) -> CharSet {
   CharSet.of(@included).without(CharSet.of(@excluded)).without(CharSet.of([surrogates]))
 }
 
+spec fn class_of(rule: Rule) -> Class? {
+  if rule.pattern is :class(class) { class } else { none }
+}
+
 // Each class, with the position of its rule.
 pub fn Design.classes(self) -> List<(Size, Class)> {
+  claim result.map(entry => entry.1) == @rules.filter_map(rule => class_of(rule))
+
   var classes = List<(Size, Class)>()
   for at, rule in @rules {
+    invariant classes.map(entry => entry.1) == @rules[..at].filter_map(each => class_of(each))
+
     if rule.pattern is :class(class) { classes.push((at, class)) }
   }
 

@@ -12,6 +12,8 @@ pub table BadItem  | message: Str {
 }
 
 pub fn parse(word: Str, categories: Categories) -> List<Range> {
+  claim if categories.get(word) is some(members) { succeeds and result == members.ranges }
+
   if categories.get(word) is some(members) { return members.ranges }
   if word.char_list() is ['A'..='Z'] | ['A'..='Z', 'a'..='z'] { fail BadItem.unknown_category }
 

@@ -1,0 +1,94 @@
+// What a design's lines mean, in README.md's terms. The reader in definition.stet is proved against
+// this. A line is a list of words, and a table is named by its directive, "start" or "continue".
+import ./charset { CharSet, covers }
+import ./design { Rule }
+import ./items
+import ./ucd { Categories }
+
+// Whether any of these categories, characters and ranges has the code point.
+pub spec fn names(words: [Str], categories: Categories, code: Int) -> Bool {
+  any word in words {
+    items.parse(word, categories) returns ranges and covers(ranges, code)
+  }
+}
+
+spec fn except_at(words: [Str]) -> Int {
+  words.find_where(word => word == "except") else words.size
+}
+
+pub spec fn includes(words: [Str], table: Str, categories: Categories, code: Int) -> Bool {
+  except_at(words) > 0 and words[0] == table and names(words[1..except_at(words)], categories, code)
+}
+
+pub spec fn excludes(words: [Str], table: Str, categories: Categories, code: Int) -> Bool {
+  except_at(words) < words.size
+    and (words[0] == table or words[0] == "except")
+    and names(words[except_at(words) + 1..], categories, code)
+}
+
+pub spec fn opens_class(words: [Str]) -> Bool { words is ["word" | "operator", "class", _] }
+
+// A line is under the last class that was opened above it. Classes are counted from 0.
+pub spec fn is_under(lines: [List<Str>], at: Int, class: Int) -> Bool {
+  0 <= at <= lines.size and lines[..at].count(opens_class) == class + 1
+}
+
+spec fn is_exact(
+  members: CharSet,
+  lines: [List<Str>],
+  class: Int,
+  table: Str,
+  categories: Categories,
+) -> Bool {
+  every code: Int {
+    members.holds(code)
+      == ((any at in 0..lines.size {
+        is_under(lines, at, class) and includes(lines[at], table, categories, code)
+      })
+        and not (any at in 0..lines.size {
+          is_under(lines, at, class) and excludes(lines[at], table, categories, code)
+        })
+        and not (0xD800 <= code <= 0xDFFF))
+  }
+}
+
+// The rules end with the classes, in the order written, and each table has just what's allowed.
+pub spec fn has_exact_tables(rules: [Rule], lines: [List<Str>], categories: Categories) -> Bool {
+  first = rules.size - lines.count(opens_class)
+  first >= 0
+    and (every at in 0..first { rules[at].pattern is :listed(_) })
+    and every at in 0..lines.count(opens_class) {
+      rules[first + at].pattern is :class(class)
+        and is_exact(class.start, lines, at, "start", categories)
+        and is_exact(class.rest, lines, at, "continue", categories)
+    }
+}
+
+// The harm that must never happen: a character that's named after an `except` is in a table that
+// the line is about. This says nothing of what the other lines include, so none of them can undo
+// it.
+pub spec fn has_nothing_excluded(
+  rules: [Rule],
+  lines: [List<Str>],
+  categories: Categories,
+) -> Bool {
+  first = rules.size - lines.count(opens_class)
+  first >= 0 and every position in 0..lines.count(opens_class) {
+    rules[first + position].pattern is :class(class) and every at, words in lines {
+      every code: Int {
+        if is_under(lines, at, position) and follows_except(words, categories, code) {
+          not (words[0] is "start" | "except" and class.start.holds(code))
+            and not (words[0] is "continue" | "except" and class.rest.holds(code))
+        }
+      }
+    }
+  }
+}
+
+spec fn follows_except(words: [Str], categories: Categories, code: Int) -> Bool {
+  any at, word in words {
+    words[..at].has("except")
+      and items.parse(word, categories) returns ranges
+      and covers(ranges, code)
+  }
+}
