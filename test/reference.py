@@ -9,6 +9,7 @@ import random
 import re
 import subprocess
 import unicodedata
+from collections import defaultdict
 
 BY_CATEGORY = {}
 for code in range(0x110000):
@@ -36,6 +37,27 @@ def codes_of(items):
     return codes - BY_CATEGORY["Cs"]
 
 
+def draw_class(rng):
+    """Returns a class's lines, of which any may be repeated, and the two tables that they mean."""
+    directives = ["start", "continue", "except"]
+    directives += rng.choices(directives, k=rng.randint(0, 3))
+    included, excluded, lines = defaultdict(list), defaultdict(list), []
+    for directive in directives:
+        items = [] if directive == "except" else rng.sample(ITEMS, 3)
+        # Exclusions often name what another line includes, so that they have something to beat.
+        pool = ITEMS + 3 * (included["start"] + included["continue"])
+        banned = rng.sample(pool, 2 if directive == "except" else rng.randint(0, 2))
+        included[directive] += items
+        excluded[directive] += banned
+        line = ([directive, *items] if items else []) + (["except", *banned] if banned else [])
+        lines += [line] * rng.choice([1, 1, 2])
+    rng.shuffle(lines)
+    return lines, [
+        codes_of(included[table]) - codes_of(excluded[table] + excluded["except"])
+        for table in ["start", "continue"]
+    ]
+
+
 class Design:
     def __init__(self, rng):
         keywords, operators = rng.sample(KEYWORDS, 3), rng.sample(OPERATORS, 8)
@@ -45,10 +67,8 @@ class Design:
         lines = [["normalize", self.form], ["keywords", *keywords], ["operators", *operators]]
         self.classes = {}
         for name in "abc":
-            start, rest, banned = rng.sample(ITEMS, 3), rng.sample(ITEMS, 3), rng.sample(ITEMS, 2)
-            body = [["start", *start], ["continue", *rest], ["except", *banned]]
-            lines += [[rng.choice(["word", "operator"]), "class", name], *rng.sample(body, 3)]
-            self.classes[f"<{name}>"] = [codes_of(items) - codes_of(banned) for items in (start, rest)]
+            body, self.classes[f"<{name}>"] = draw_class(rng)
+            lines += [[rng.choice(["word", "operator"]), "class", name], *body]
         self.text = "\n".join(map(" ".join, lines))
 
     def kinds_of(self, text):
