@@ -2,10 +2,19 @@
 // the scanner, so a slip in a search can miss or mislabel a problem, but can't make up a reading.
 import ./charset { CharSet }
 import ./design { Rule }
-import ./scanner { Token, scan }
+import ./scanner { Token, reads_to, scan }
 
-// A text to scan. `favorite` is a rule that wins any tie.
-pub data Probe { label: Text, text: List<Char>, favorite: Size? = none }
+// Usually one text to scan, or else several that are each scanned alone. `favorite` is a rule that
+// wins any tie.
+pub data Probe { label: Text, texts: List<List<Char>>, favorite: Size? = none }
+
+pub fn Probe.chars(self) -> List<Char> { @texts.flat_map(text => text) }
+
+pub fn Probe.tokens(self, rules: [Rule]) -> List<Token> {
+  claim if @texts is [text] { reads_to(result, rules, @favorite, text, text.size) }
+
+  @texts.flat_map(text => scan(rules, @favorite, text))
+}
 
 pub data Reading { probe: Probe, tokens: List<Token> }
 
@@ -16,16 +25,14 @@ pub type Example { pub readonly first: Reading, pub readonly second: Reading }
 
 // Returns none if the two are read alike.
 pub fn Example.of(rules: [Rule], first: Probe, second: Probe) -> Example? {
-  claim (result is none)
-    == (scan(rules, first.favorite, first.text) == scan(rules, second.favorite, second.text))
+  claim (result is none) == (first.tokens(rules) == second.tokens(rules))
   claim if result is some(example) {
-    example.first == Reading { probe: first, tokens: scan(rules, first.favorite, first.text) }
-      and example.second
-        == Reading { probe: second, tokens: scan(rules, second.favorite, second.text) }
+    example.first == Reading { probe: first, tokens: first.tokens(rules) }
+      and example.second == Reading { probe: second, tokens: second.tokens(rules) }
   }
 
-  first_tokens = scan(rules, first.favorite, first.text)
-  second_tokens = scan(rules, second.favorite, second.text)
+  first_tokens = first.tokens(rules)
+  second_tokens = second.tokens(rules)
   if first_tokens == second_tokens { return none }
 
   Example {

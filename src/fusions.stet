@@ -6,7 +6,18 @@ import ./finding { Example, Finding, Probe }
 import ./scanner { Token }
 
 pub fn find(design: Design) -> List<Finding> {
+  claim every found in result { shows_its_title(design.rules, found) }
+
   (pairs(design) + longer_runs(design)).map(tokens => finding_for(design.rules, tokens))
+}
+
+// The first reading has just the tokens that the title names, and the second is of their characters
+// with nothing between them.
+pub spec fn shows_its_title(rules: [Rule], found: Finding) -> Bool {
+  apart = found.example.first.tokens
+  found.title == title_of(rules, apart)
+    and found.example.second.probe.texts is [together]
+    and together == scanner.joined(apart)
 }
 
 // Two tokens fuse just when the first, and some start of the second, make a longer token. Returns a
@@ -127,16 +138,32 @@ fn longer_runs(design: Design) -> List<List<Token>> {
 }
 
 fn finding_for(rules: [Rule], tokens: [Token]) -> Finding {
-  texts = tokens.map(token => token.chars)
-  example = Example.of(
-    rules,
-    Probe { label: "apart", text: texts.join([' ']) },
-    Probe { label: "together", text: texts.flat_map(chars => chars) },
-  ) else panic("together, the first token runs into the second")
+  claim shows_its_title(rules, result)
 
-  neighbors = tokens.map(token => rules[token.rule else panic("strays are left out")])
-  titles = neighbors.map(rule => if is_keyword(rule) { "a keyword" } else { rule.title() })
-  Finding { title: "{titles.join(" then ")} can fuse", characters: swallowed(neighbors), example }
+  together = Probe { label: "together", texts: [tokens.flat_map(token => token.chars)] }
+  example = Example.of(rules, separated(rules, tokens), together)
+    else panic("together, the first token runs into the second")
+  if example.first.tokens != tokens { panic("the searches only return whole tokens") }
+
+  characters = swallowed(rules_of(rules, tokens))
+  Finding { title: title_of(rules, tokens), characters, example }
+}
+
+// A space that a rule takes doesn't just separate tokens, so then each is scanned alone.
+fn separated(rules: [Rule], tokens: [Token]) -> Probe {
+  texts = tokens.map(token => token.chars)
+  spaced = Probe { label: "apart", texts: [texts.join([' '])] }
+  if spaced.tokens(rules) == tokens { spaced } else { Probe { label: "each alone", texts } }
+}
+
+fn title_of(rules: [Rule], tokens: [Token]) -> Text {
+  titles =
+    rules_of(rules, tokens).map(rule => if is_keyword(rule) { "a keyword" } else { rule.title() })
+  "{titles.join(" then ")} can fuse"
+}
+
+fn rules_of(rules: [Rule], tokens: [Token]) -> List<Rule> {
+  tokens.map(token => rules[token.rule else panic("strays are left out")])
 }
 
 // The characters that continue one class and start the next, which are the ones to exclude.

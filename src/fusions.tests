@@ -46,6 +46,13 @@ test "two words aren't reported" {
   expect fusions_in("word class name / start L / continue L / keywords if").is_empty()
 }
 
+test "tokens are shown alone if a rule would take the space between them" {
+  expect fusions_in("operators - / word class name / start a..z / continue a..z U+0020 -")
+    == [`<name> then operator "-" can fuse: "a","-" "a-"`]
+  expect fusions_in("operators - > -> / " + each("word class gap / start Zs", "keywords U+0020"))
+    == [`operator "-" then operator ">" can fuse: "-",">" "->"`]
+}
+
 // A small world: designs over three characters, where every short token can be tried.
 type Letter = Int where 0 <= it <= 2
 type Sketch = listed(Role, Letter, Letter?, Letter?) | class(Role, [Bool; 3], [Bool; 3])

@@ -1,6 +1,6 @@
 import ./definition
 import ./design { Design }
-import ./finding { Finding }
+import ./finding { Finding, Reading }
 import ./show
 import ./ucd { Categories }
 
@@ -11,8 +11,11 @@ pub fn design_of(lines: Str) -> Design {
 
 // Each finding's title, and the two texts of its example.
 pub fn outline(findings: [Finding]) -> List<Text> {
-  findings.map(found => {
-    first = show.quoted(found.example.first.probe.text)
-    "{found.title}: {first} {show.quoted(found.example.second.probe.text)}"
-  })
+  findings.map(
+    found => "{found.title}: {texts_of(found.example.first)} {texts_of(found.example.second)}"
+  )
+}
+
+fn texts_of(reading: Reading) -> Text {
+  reading.probe.texts.map(text => show.quoted(text)).join(",")
 }

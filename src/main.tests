@@ -54,6 +54,19 @@ test "a problem is shown with its two readings, and ends the run with 1" with sc
   })
 }
 
+test "tokens that a space doesn't separate are printed one by one" with scenarios {
+  input = "operators -\nword class name\nstart a..z\ncontinue a..z U+0020 -"
+  finding = """
+    <name> then operator "-" can fuse
+      each alone  "a", "-"  reads as  <name> "a", operator "-"
+      together    "a-"      reads as  <name> "a-"
+    """
+
+  with_tool(() => {
+    expect run_command("", input: input).stdout.contains(finding)
+  })
+}
+
 test "--all lists the characters that a long list leaves out" with scenarios {
   input = "word class a\nstart a c e g i k m\nword class b\nstart a..z\nnormalize NFC"
   listed = "  7 characters: 0061 0063 0065 0067 0069 006B"

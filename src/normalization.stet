@@ -45,8 +45,8 @@ pub fn find(design: Design, form: Form) -> List<Finding> {
 pub fn before_and_after(rules: [Rule], form: Form, written: Str, normal: Str) -> Example? {
   Example.of(
     rules,
-    Probe { label: "as written", text: written.char_list() },
-    Probe { label: "after {form.label}", text: normal.char_list() },
+    Probe { label: "as written", texts: [written.char_list()] },
+    Probe { label: "after {form.label}", texts: [normal.char_list()] },
   )
 }
 
@@ -135,5 +135,5 @@ fn add(edit groups: Map<Text, Group>, heading: Str, char: Char, example: Example
 }
 
 fn is_legible(example: Example) -> Bool {
-  (example.first.probe.text + example.second.probe.text).all(show.is_visible)
+  (example.first.probe.chars() + example.second.probe.chars()).all(show.is_visible)
 }

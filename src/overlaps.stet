@@ -52,5 +52,5 @@ fn tie(design: Design, text: [Char], first: Size, second: Size) -> Example {
 }
 
 fn favoring(design: Design, text: [Char], favorite: Size) -> Probe {
-  Probe { label: "if {design.rules[favorite].kind()} wins", text, favorite }
+  Probe { label: "if {design.rules[favorite].kind()} wins", texts: [text], favorite }
 }

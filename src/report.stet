@@ -43,7 +43,7 @@ fn readings(rules: [Rule], example: Example) -> List<Text> {
     probe = reading.probe
     row: List<Text> = [
       probe.label,
-      show.quoted(probe.text),
+      probe.texts.map(text => show.quoted(text)).join(", "),
       "reads as",
       listing(rules, reading.tokens),
     ]
@@ -66,7 +66,7 @@ fn listing(rules: [Rule], tokens: [Token]) -> Text {
 
 // Two readings often look alike on a screen, so each character beyond ASCII is named.
 fn names(example: Example) -> List<Text> {
-  chars = Set.of(example.first.probe.text + example.second.probe.text).keys()
+  chars = Set.of(example.first.probe.chars() + example.second.probe.chars()).keys()
   chars
     .filter(char => Int(char) > 0x7F)
     .map(char => "U+{show.hex(Int(char))} is {Ucd.name(char) else "unnamed"}")

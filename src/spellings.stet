@@ -51,7 +51,7 @@ fn alternatives(
   }
 
   // A spelling that the scanner accepts does the most harm, since it silently changes meaning.
-  example = try examples.min_by(each => (each.first.is_refused(), each.first.probe.text.size))
+  example = try examples.min_by(each => (each.first.is_refused(), each.first.probe.chars().size))
   title = "{rule.title()} has other spellings under {form.label}"
   Finding { title, characters: CharSet.of_chars(chars), example }
 }

@@ -9,7 +9,7 @@ import random
 import re
 import subprocess
 import unicodedata
-from collections import defaultdict
+from collections import Counter, defaultdict, namedtuple
 
 BY_CATEGORY = {}
 for code in range(0x110000):
@@ -121,24 +121,57 @@ def check_tables(design, report):
             assert parse_ranges(printed[1] if printed else "") == ranges
 
 
-def check_examples(design, report):
-    readings = []
-    for label, quoted, listing in re.findall(rf"^  (\S.*?)  +({QUOTED})  +reads as  (.*)$", report, re.M):
-        tokens = [(kind, unquote(text)) for kind, text in re.findall(rf"(\S+) ({QUOTED})(?:, |$)", listing)]
-        favorite = label.split()[1] if label.startswith("if ") else None
-        assert tokens == design.scan(unquote(quoted), favorite), (label, quoted, listing)
-        readings.append((label, unquote(quoted), tokens))
+Reading = namedtuple("Reading", "label texts tokens")
+Finding = namedtuple("Finding", "section title chars first second")
 
-    assert len(readings) == 2 * int(report.split()[0].replace(",", ""))
-    for (label, first, first_tokens), (_, second, second_tokens) in zip(readings[::2], readings[1::2]):
-        assert first_tokens != second_tokens
-        if label == "as written":
-            assert unicodedata.normalize(design.form, first) == second
-        elif label == "apart":
-            assert first.replace(" ", "") == second.replace(" ", "")
-        else:
-            assert first == second
-    return len(readings) // 2
+
+def parse_reading(label, texts, listing):
+    tokens = [(kind, unquote(text)) for kind, text in re.findall(rf"(\S+) ({QUOTED})(?:, |$)", listing)]
+    return Reading(label, [unquote(text) for text in re.findall(QUOTED, texts)], tokens)
+
+
+def parse_findings(report):
+    findings = []
+    for paragraph in report.split("\n\n"):
+        if paragraph.startswith("== "):
+            section = paragraph.strip("= ")
+        elif rows := re.findall(rf"^  (\S.*?)  +((?:{QUOTED}, )*{QUOTED})  +reads as  (.*)$", paragraph, re.M):
+            listed = re.search(r"^  (\S+) characters?: (.*)$", paragraph, re.M)
+            chars = set(map(chr, expand(parse_ranges(listed[2])))) if listed else set()
+            assert not listed or listed[1] == f"{len(chars):,}"
+            readings = [parse_reading(*row) for row in rows]
+            findings.append(Finding(section, paragraph.split("\n")[0], chars, *readings))
+    assert report.startswith(f"{len(findings):,} problem")
+    return findings
+
+
+def title_of(token):
+    kind, text = token
+    return kind if kind.startswith("<") else f"{kind} {text}"
+
+
+def unquote_all(title):
+    return re.sub(QUOTED, lambda quoted: unquote(quoted[0]), title)
+
+
+def check_example(design, found):
+    first, second = found.first, found.second
+    for label, texts, tokens in first, second:
+        favorite = label.split()[1] if label.startswith("if ") else None
+        assert tokens == [token for text in texts for token in design.scan(text, favorite)], found
+
+    assert first.tokens != second.tokens, found
+    if found.section == "Overlaps":
+        assert first.texts == second.texts, found
+    elif found.section == "Fusions":
+        texts = [text for _, text in first.tokens]
+        spaced = " ".join(texts)
+        assert first[:2] == (("apart", [spaced]) if design.scan(spaced) == first.tokens else ("each alone", texts))
+        assert second.texts == ["".join(texts)], found
+        titles = ["a keyword" if token[0] == "keyword" else title_of(token) for token in first.tokens]
+        assert unquote_all(found.title) == " then ".join(titles) + " can fuse", found
+    else:
+        assert [unicodedata.normalize(design.form, text) for text in first.texts] == second.texts, found
 
 
 def check_no_change_is_missed(design, report):
@@ -151,19 +184,21 @@ def check_no_change_is_missed(design, report):
             assert [kind for kind, _ in design.scan(normal)] == design.kinds_of(chr(code))[:1], hex(code)
 
 
-examples = 0
+labels = Counter()
 for seed in range(16):
     design = Design(random.Random(seed))
     try:
         code, report = run(design, "--all")
         check_tables(design, report)
         check_no_change_is_missed(design, report)
-        found = check_examples(design, report)
-        assert code == (1 if found else 0)
-        examples += found
+        findings = parse_findings(report)
+        for found in findings:
+            check_example(design, found)
+        assert code == (1 if findings else 0)
+        labels.update(found.first.label for found in findings)
     except AssertionError:
         print(design.text)
         raise
 
-assert examples > 200, examples
-print(examples, "examples checked")
+assert labels.total() > 200 and labels["apart"] and labels["each alone"], labels
+print(labels.total(), "examples checked")
