@@ -34,6 +34,6 @@
 - There's one fusion finding for each two rules. All keywords count as one rule, and a class that
   swallows a neighbor stands for the listed operators that it matches.
 - If a rule would take a space between a fusion's tokens, they're shown "each alone", not "apart".
-- Three or more tokens are reported only when they spell a listed token exactly, as `. . .` does.
+- Three or more tokens are reported if they fuse and no shorter part of the run does, as `. . .`.
 - `--tables` looks for no problems, so it exits with 0 for any design that can be read.
 - Marks and invisible characters are printed as `\u{0301}`.

@@ -51,6 +51,33 @@ pub fn Automaton.state_of(self, text: [Char]) -> Size? {
   state
 }
 
+// A point in a run of tokens that are written with no spaces. `state` is that of the last token so
+// far. `rivals` are those of the texts from the start of each earlier token: if one of those became
+// a token, it would be the longer match, and the run would be misread.
+pub data Place { state: Size = 0, rivals: List<Size> = [] }
+
+// Adds a character to the last token. Returns none if it can't be one now, or the run is misread.
+pub fn Automaton.step(self, place: Place, char: Char) -> Place? {
+  state = try @states[place.state].next.get(char)
+  var rivals = List<Size>()
+  for rival in place.rivals {
+    next = @states[rival].next.get(char) else continue
+    if @states[next].rule is not none { return none }
+    rivals.push(next)
+  }
+
+  Place { state, rivals }
+}
+
+// Ends the last token, and begins another with this text.
+pub fn Automaton.begin_token(self, take place: Place, text: [Char]) -> Place? {
+  if @states[place.state].rule is none { return none }
+
+  place.rivals.push(replace(edit place.state, 0))
+  for char in text { place = try @step(place, char) }
+  place
+}
+
 fn advance(rules: [Rule], progress: Progress, char: Char) -> Progress? {
   left = progress.rules.filter(at => allows(rules[at].pattern, progress.size, char))
   if left.is_empty() { return none }

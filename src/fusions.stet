@@ -1,5 +1,5 @@
 // Finds neighboring tokens that are misread when no space separates them.
-import ./automaton { Automaton }
+import ./automaton { Automaton, Place }
 import ./charset { CharSet }
 import ./design { Design, Rule }
 import ./finding { Example, Finding, Probe }
@@ -8,7 +8,9 @@ import ./scanner { Token }
 pub fn find(design: Design) -> List<Finding> {
   claim every found in result { shows_its_title(design.rules, found) }
 
-  (pairs(design) + longer_runs(design)).map(tokens => finding_for(design.rules, tokens))
+  automaton = Automaton.of(design)
+  runs = pairs(design, automaton) + longer_runs(design, automaton)
+  runs.map(tokens => finding_for(design.rules, tokens))
 }
 
 // The first reading has just the tokens that the title names, and the second is of their characters
@@ -22,8 +24,7 @@ pub spec fn shows_its_title(rules: [Rule], found: Finding) -> Bool {
 
 // Two tokens fuse just when the first, and some start of the second, make a longer token. Returns a
 // shortest such pair for each two rules.
-fn pairs(design: Design) -> List<List<Token>> {
-  automaton = Automaton.of(design)
+fn pairs(design: Design, automaton: Automaton) -> List<List<Token>> {
   var shortest = Map<(Size, Size), List<Token>>(), endings = Map<Size, List<Ending>>()
   for at, state in automaton.states {
     left = state.rule else continue
@@ -31,7 +32,7 @@ fn pairs(design: Design) -> List<List<Token>> {
       begun = automaton.state_of(overrun.chars) else continue
       for ending in endings.get_or_insert_by(
         begun,
-        () => endings_of(automaton, design.rules, begun),
+        () => endings_of(automaton, design.rules, Place { state: begun }),
       ) {
         if not is_reported(
           design.rules[left],
@@ -99,42 +100,56 @@ fn overruns(automaton: Automaton, from: Size) -> List<Ending> {
 }
 
 // A shortest ending for each rule that has one.
-fn endings_of(automaton: Automaton, rules: [Rule], from: Size) -> List<Ending> {
-  var found = Map<Size, Ending>(), seen = Set.of([from]), pending = Deque<(Size, List<Char>)>()
+fn endings_of(automaton: Automaton, rules: [Rule], from: Place) -> List<Ending> {
+  var found = Map<Size, Ending>(), seen = Set.of([from]), pending = Deque<(Place, List<Char>)>()
   pending.push_back((from, []))
-  while pending.pop_front() is some((at, chars)) {
-    state = automaton.states[at]
+  while pending.pop_front() is some((place, chars)) {
+    state = automaton.states[place.state]
     if state.rule is some(rule) and not found.has(group_of(rules, rule)) {
       found[group_of(rules, rule)] = Ending { rule, chars }
     }
 
-    for char, next in state.next {
-      if not seen.has(next) {
-        seen.add(next)
-        pending.push_back((next, chars + [char]))
-      }
+    for char, _ in state.next {
+      next = automaton.step(place, char) else continue
+      if seen.add(next) { pending.push_back((next, chars + [char])) }
     }
   }
 
   found.values()
 }
 
-// Three dots can make "..." although no two of them fuse. So this looks at how each listed token
-// would be read if it weren't one.
-fn longer_runs(design: Design) -> List<List<Token>> {
-  var runs = List<List<Token>>()
+// Three dots can make "..." although no two of them fuse. Every beginning of a class's token is a
+// token too, so what such a run makes is always a listed token, which ends in the run's last one.
+fn longer_runs(design: Design, automaton: Automaton) -> List<List<Token>> {
+  var runs = Set<List<Token>>()
   for (_, spelling) in design.listed() {
-    if spelling.size < 3 { continue }
-
-    first = scanner.best_match(design.rules, none, spelling[..spelling.size - 1])
-    var tokens: List<Token> = [Token { rule: first.rule, chars: spelling[..first.size] }]
-    tokens.append(scanner.scan(design.rules, none, spelling[first.size..]))
-    roles = tokens.filter_map(token => token.rule.map(at => design.rules[at].role))
-    has_stray = roles.size < tokens.size
-    if tokens.size >= 3 and not has_stray and roles.has(:operator) { runs.push(tokens) }
+    for cut in 2..spelling.size {
+      runs.extend(runs_through(design.rules, automaton, spelling[..cut], spelling[cut..]))
+    }
   }
 
-  runs
+  runs.into_list().filter(run => rules_of(design.rules, run).any(rule => rule.role == :operator))
+}
+
+// The runs whose last token begins with `tail` and whose others spell `head`. Leaves out those that
+// are misread even without their first token, since a shorter run shows that.
+fn runs_through(
+  rules: [Rule],
+  automaton: Automaton,
+  head: [Char],
+  tail: [Char],
+) -> List<List<Token>> {
+  tokens = scanner.scan(rules, none, head).filter(token => token.rule is not none)
+  if tokens.size < 2 or size_of(tokens) < head.size { return [] }
+
+  var place = Place { state: automaton.state_of(tokens[1].chars) else panic("it's a token") }
+  for token in tokens[2..] {
+    place = automaton.begin_token(place, token.chars) else panic("the scanner read it this way")
+  }
+
+  place = automaton.begin_token(place, tail) else return []
+  endings_of(automaton, rules, place)
+    .map(ending => tokens + [Token { rule: ending.rule, chars: tail + ending.chars }])
 }
 
 fn finding_for(rules: [Rule], tokens: [Token]) -> Finding {

@@ -1,3 +1,4 @@
+import random
 import ./charset { Range }
 import ./design { Class, Role }
 import ./helpers { design_of, outline }
@@ -22,6 +23,23 @@ test "three tokens can fuse where no two do" {
     `operator "." then operator "..." can fuse: ". ..." "...."`,
     `operator "." then operator "." then operator "." can fuse: ". . ." "..."`,
   ]
+}
+
+test "a run can fuse partway through its last token" {
+  expect fusions_in("operators < - >> <->")
+    == [`operator "<" then operator "-" then operator ">>" can fuse: "< - >>" "<->>"`]
+}
+
+test "a run is reported for each rule that can end it" {
+  expect fusions_in("operators < - <-i / keywords if / word class n / start a..z") == [
+    `operator "<" then operator "-" then <n> can fuse: "< - i" "<-i"`,
+    `operator "<" then operator "-" then a keyword can fuse: "< - if" "<-if"`,
+  ]
+}
+
+test "a keyword that fuses in a pair doesn't hide one that only fuses in a run" {
+  expect fusions_in("operators < - <-i -if / keywords if into")
+    .has(`operator "<" then operator "-" then a keyword can fuse: "< - into" "<-into"`)
 }
 
 test "a name swallows an operator that can continue it, and so do all keywords" {
@@ -144,4 +162,76 @@ test "every pair that fuses is found, and every one that's found fuses" (sketche
       }
     }
   }
+}
+
+// Generated sketches seldom have a run that fuses, which takes short tokens and a long one.
+fn design_with_long_tokens(seed: u64) -> Design {
+  var rng = random.new(seed), roles = Map<List<Char>, Role>(), classes = List<Sketch>()
+  for size in [1, 1, 1 + rng.below(2), 2 + rng.below(2), 3, 3 + rng.below(2)] {
+    spelling = List.filled_by(size, _ => letters[rng.below(3)])
+    roles[spelling] = if rng.below(3) == 0 { :word } else { :operator }
+  }
+
+  for _ in 0..rng.below(3) {
+    start = [rng.below(2) == 0, rng.below(2) == 0, rng.below(2) == 0]
+    rest = [rng.below(4) == 0, rng.below(4) == 0, rng.below(4) == 0]
+    classes.push(:class(Role.all[rng.below(2)], start, rest))
+  }
+
+  listed = roles.map((spelling, role) => Rule { role, pattern: :listed(spelling) })
+  Design { rules: listed + design_from(classes).rules, forms: [] }
+}
+
+fn is_misread(rules: [Rule], run: [Token]) -> Bool {
+  scanner.scan(rules, none, run.flat_map(token => token.chars)) != run
+}
+
+// Whether the run has an operator and is misread, though no shorter part of it is.
+fn is_worth_telling(rules: [Rule], run: [Token]) -> Bool {
+  run.any(token => rule_of(rules, token).role == :operator)
+    and is_misread(rules, run)
+    and not is_misread(rules, run[1..])
+    and not is_misread(rules, run[..run.size - 1])
+}
+
+// Tries every run of up to six characters, and returns those that their last token makes misread.
+fn short_misread_runs(rules: [Rule]) -> List<List<Token>> {
+  tokens = short_tokens(rules)
+  var misread = List<List<Token>>(), pending: List<List<Token>> = [[]]
+  while pending.pop() is some(run) {
+    room = 6 - run.sum(token => token.chars.size)
+    for token in tokens {
+      if token.chars.size > room { continue }
+
+      longer = run + [token]
+      if is_misread(rules, longer) { misread.push(longer) } else { pending.push(longer) }
+    }
+  }
+
+  misread
+}
+
+fn names_of(rules: [Rule], run: [Token]) -> List<Text> {
+  run.map(token => name_of(rule_of(rules, token)))
+}
+
+test "the longer runs that are found are those that trying every short run finds" {
+  set_time_limit(120s)
+  var sizes = List<Int>()
+  for seed in 0..400 {
+    design = design_with_long_tokens(u64(seed))
+    rules = design.rules
+    found = find(design).map(each => each.example.first.tokens)
+    expect found.all(run => is_worth_telling(rules, run))
+
+    reported = found.map(run => names_of(rules, run))
+    for run in short_misread_runs(rules) {
+      if run.size < 3 or not is_worth_telling(rules, run) { continue }
+
+      expect reported.has(names_of(rules, run))
+      sizes.push(run.size)
+    }
+  }
+
+  expect sizes.count(size => size == 3) > 200 and sizes.count(size => size == 4) > 20
 }
