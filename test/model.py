@@ -1,0 +1,80 @@
+"""Draws designs, and says what they mean by a plain model that shares no code with the program."""
+import re
+import unicodedata
+from collections import defaultdict
+
+BY_CATEGORY = {}
+for code in range(0x110000):
+    BY_CATEGORY.setdefault(unicodedata.category(chr(code)), set()).add(code)
+
+ITEMS = """L Lu Ll Lm Mn Nd No Sm So Po Zs Cs a..z 0..9 α..ω U+0370..U+03FF U+2070..U+209F
+    U+2200..U+22FF U+D000..U+E100 U+10FFF0..U+10FFFF _ · + = < λ μ é ∂""".split()
+KEYWORDS = "if let final für λ μ µ OK".split()
+OPERATORS = r'+ - = == < <- -> > <=> . ... · ≠ ∬ ∫ mod " \ U+0338'.split()
+
+
+def code_of(word):
+    return int(word[2:], 16) if word.startswith("U+") else ord(word)
+
+
+def codes_of(items):
+    codes = set()
+    for item in items:
+        if re.fullmatch("[A-Z][a-z]?", item):
+            codes.update(*(members for name, members in BY_CATEGORY.items() if name.startswith(item)))
+        else:
+            ends = item.split("..")
+            codes.update(range(code_of(ends[0]), code_of(ends[-1]) + 1))
+    return codes - BY_CATEGORY["Cs"]
+
+
+def draw_class(rng):
+    """Returns a class's lines, of which any may be repeated, and the two tables that they mean."""
+    directives = ["start", "continue", "except"]
+    directives += rng.choices(directives, k=rng.randint(0, 3))
+    included, excluded, lines = defaultdict(list), defaultdict(list), []
+    for directive in directives:
+        items = [] if directive == "except" else rng.sample(ITEMS, 3)
+        # Exclusions often name what another line includes, so that they have something to beat.
+        pool = ITEMS + 3 * (included["start"] + included["continue"])
+        banned = rng.sample(pool, 2 if directive == "except" else rng.randint(0, 2))
+        included[directive] += items
+        excluded[directive] += banned
+        line = ([directive, *items] if items else []) + (["except", *banned] if banned else [])
+        lines += [line] * rng.choice([1, 1, 2])
+    rng.shuffle(lines)
+    return lines, [
+        codes_of(included[table]) - codes_of(excluded[table] + excluded["except"])
+        for table in ["start", "continue"]
+    ]
+
+
+class Design:
+    def __init__(self, rng):
+        keywords, operators = rng.sample(KEYWORDS, 3), rng.sample(OPERATORS, 8)
+        self.listed = {word: "keyword" for word in keywords}
+        self.listed |= {chr(code_of(w)) if w.startswith("U+") else w: "operator" for w in operators}
+        self.form = rng.choice(["NFC", "NFD", "NFKC", "NFKD"])
+        lines = [["normalize", self.form], ["keywords", *keywords], ["operators", *operators]]
+        self.classes = {}
+        for name in "abc":
+            body, self.classes[f"<{name}>"] = draw_class(rng)
+            lines += [[rng.choice(["word", "operator"]), "class", name], *body]
+        self.text = "\n".join(map(" ".join, lines))
+
+    def kinds_of(self, text):
+        kinds = [self.listed[text]] if text in self.listed else []
+        for kind, (start, rest) in self.classes.items():
+            if ord(text[0]) in start and all(ord(char) in rest for char in text[1:]):
+                kinds.append(kind)
+        return kinds
+
+    def scan(self, text, favorite=None):
+        tokens = []
+        while text:
+            size = next((n for n in range(len(text), 0, -1) if self.kinds_of(text[:n])), 1)
+            kinds = self.kinds_of(text[:size])
+            if kinds or text[0] != " ":
+                tokens.append((favorite if favorite in kinds else [*kinds, "stray"][0], text[:size]))
+            text = text[size:]
+        return tokens
