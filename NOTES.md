@@ -33,6 +33,7 @@
   written in parts. An operator's other spellings count only if the scanner accepts them as written.
 - There's one fusion finding for each two rules. All keywords count as one rule, and a class that
   swallows a neighbor stands for the listed operators that it matches.
+- Two classes' fusion lists the characters that can begin the second token of a pair that fuses.
 - If a rule would take a space between a fusion's tokens, they're shown "each alone", not "apart".
 - Three or more tokens are reported if they fuse and no shorter part of the run does, as `. . .`.
 - `--tables` looks for no problems, so it exits with 0 for any design that can be read.

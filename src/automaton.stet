@@ -1,9 +1,8 @@
 // Sorts all possible beginnings of tokens into a few states. Texts in one state are the same rule's
 // token, or nobody's, and stay alike whatever is added to them. So a search that tries one text for
 // each state has tried them all.
-import ./charset { CharSet, Range }
+import ./alphabet { Alphabet }
 import ./design { Design, Pattern, Rule }
-import ./show
 
 pub data State {
   sample: List<Char>,  // A shortest text that leads here.
@@ -12,13 +11,14 @@ pub data State {
 }
 
 // The first state is that of the empty text.
-pub type Automaton { pub readonly states: List<State> }
+pub type Automaton { pub readonly alphabet: Alphabet, pub readonly states: List<State> }
 
 // The rules that could still match a text, and its size as far as that matters to them.
 type Progress { rules: List<Size>, size: Size }
 
 pub fn Automaton.of(design: Design) -> Automaton {
-  chars = alphabet(design)
+  letters = Alphabet.of(design)
+  chars = letters.cells.keys()
   start = Progress { rules: List.filled_by(design.rules.size, at => Size(at)), size: 0 }
   var positions = Map<Progress, Size>(), pending = Deque<(Progress, List<Char>)>()
   positions[start] = 0
@@ -41,7 +41,7 @@ pub fn Automaton.of(design: Design) -> Automaton {
     states.push(State { sample, rule, next })
   }
 
-  Automaton { states }
+  Automaton { alphabet: letters, states }
 }
 
 // Returns none if no token begins with the text, which has to be in the automaton's own alphabet.
@@ -96,23 +96,4 @@ fn allows(pattern: Pattern, at: Size, char: Char) -> Bool {
 
 fn is_complete(pattern: Pattern, size: Size) -> Bool {
   if pattern is :listed(spelling) { size == spelling.size } else { size > 0 }
-}
-
-// Every character of a listed token, and one from each set of others that no class tells apart.
-fn alphabet(design: Design) -> List<Char> {
-  listed = Set.of(design.listed().flat_map(((_, spelling)) => spelling)).keys()
-  tables = design.classes().flat_map(((_, class)) => {
-    both: List<CharSet> = [class.start, class.rest]
-    both
-  })
-
-  used: List<Range> = tables.flat_map(members => members.ranges)
-  var cells: List<CharSet> = [CharSet.of(used).without(CharSet.of_chars(listed))]
-  for members in tables {
-    halves =
-      cells.map(cell => cell.intersection(members)) + cells.map(cell => cell.without(members))
-    cells = halves.filter(cell => not cell.is_empty())
-  }
-
-  (listed + cells.filter_map(show.plainest)).sorted_by(char => (show.rank(char), Int(char)))
 }

@@ -1,9 +1,10 @@
 import ./helpers { design_of }
 import ./scanner
+import ./show
 
 test "a million characters come down to the few that differ" {
   design = design_of("word class name / start L / continue L Nd / keywords if / operators ->")
-  expect show.plain(alphabet(design)) == "afi0->"
+  expect show.plain(Alphabet.of(design).cells.keys()) == "afi0->"
   expect Automaton.of(design).states.map(state => show.plain(state.sample))
     == ["", "a", "i", "-", "if", "->"]
 }

@@ -9,8 +9,8 @@ pub fn find(design: Design) -> List<Finding> {
   claim every found in result { shows_its_title(design.rules, found) }
 
   automaton = Automaton.of(design)
-  runs = pairs(design, automaton) + longer_runs(design, automaton)
-  runs.map(tokens => finding_for(design.rules, tokens))
+  runs = pairs(design, automaton) + longer_runs(design, automaton).map(tokens => Run { tokens })
+  runs.map(run => finding_for(design.rules, run.tokens, automaton.alphabet.members(run.swallowed)))
 }
 
 // The first reading has just the tokens that the title names, and the second is of their characters
@@ -22,10 +22,14 @@ pub spec fn shows_its_title(rules: [Rule], found: Finding) -> Bool {
     and together == scanner.joined(apart)
 }
 
+// For two classes, `swallowed` has the stand-ins of the characters that can begin the second token
+// of a pair that fuses. Those are the ones to exclude.
+type Run { tokens: List<Token>, swallowed: Set<Char> = Set() }
+
 // Two tokens fuse just when the first, and some start of the second, make a longer token. Returns a
 // shortest such pair for each two rules.
-fn pairs(design: Design, automaton: Automaton) -> List<List<Token>> {
-  var shortest = Map<(Size, Size), List<Token>>(), endings = Map<Size, List<Ending>>()
+fn pairs(design: Design, automaton: Automaton) -> List<Run> {
+  var shortest = Map<(Size, Size), Run>(), endings = Map<Size, List<Ending>>()
   for at, state in automaton.states {
     left = state.rule else continue
     for overrun in overruns(automaton, at) {
@@ -48,8 +52,11 @@ fn pairs(design: Design, automaton: Automaton) -> List<List<Token>> {
         ]
 
         key = (group_of(design.rules, left), group_of(design.rules, ending.rule))
-        edit best = shortest.get_or_insert(key, pair)
-        if size_of(pair) < size_of(best) { best = pair }
+        edit best = shortest.get_or_insert_by(key, () => Run { tokens: pair })
+        if size_of(pair) < size_of(best.tokens) { best.tokens = pair }
+        if is_class(design.rules[left]) and is_class(design.rules[ending.rule]) {
+          best.swallowed.add(overrun.chars[0])
+        }
       }
     }
   }
@@ -63,8 +70,10 @@ fn is_reported(left: Rule, right: Rule, fused: Rule) -> Bool {
   // If a class swallows what follows an operator, the operator is one of that class's tokens. The
   // class's own finding stands for all such operators, or there'd be one for every two of them.
   is_operator = left.role == :operator and left.pattern is :listed(_)
-  not (is_operator and fused.pattern is :class(_) and not are_words(fused, right))
+  not (is_operator and is_class(fused) and not are_words(fused, right))
 }
+
+fn is_class(rule: Rule) -> Bool { rule.pattern is :class(_) }
 
 fn are_words(left: Rule, right: Rule) -> Bool { left.role == :word and right.role == :word }
 
@@ -152,7 +161,7 @@ fn runs_through(
     .map(ending => tokens + [Token { rule: ending.rule, chars: tail + ending.chars }])
 }
 
-fn finding_for(rules: [Rule], tokens: [Token]) -> Finding {
+fn finding_for(rules: [Rule], tokens: [Token], characters: CharSet) -> Finding {
   claim shows_its_title(rules, result)
 
   together = Probe { label: "together", texts: [tokens.flat_map(token => token.chars)] }
@@ -160,7 +169,6 @@ fn finding_for(rules: [Rule], tokens: [Token]) -> Finding {
     else panic("together, the first token runs into the second")
   if example.first.tokens != tokens { panic("the searches only return whole tokens") }
 
-  characters = swallowed(rules_of(rules, tokens))
   Finding { title: title_of(rules, tokens), characters, example }
 }
 
@@ -179,13 +187,4 @@ fn title_of(rules: [Rule], tokens: [Token]) -> Text {
 
 fn rules_of(rules: [Rule], tokens: [Token]) -> List<Rule> {
   tokens.map(token => rules[token.rule else panic("strays are left out")])
-}
-
-// The characters that continue one class and start the next, which are the ones to exclude.
-fn swallowed(neighbors: [Rule]) -> CharSet {
-  if neighbors is [Rule { pattern: :class(left), .. }, Rule { pattern: :class(right), .. }] {
-    left.rest.intersection(right.start)
-  } else {
-    CharSet.of([])
-  }
 }

@@ -54,6 +54,11 @@ test "two classes' finding has the characters to exclude" {
   expect find(design_of(lines)).map(found => found.characters) == [CharSet.of_chars(['∂', '∞'])]
 }
 
+test "a character that begins no token of the second class isn't among them" {
+  lines = "word class name / start a ∞ / continue a ∞ ∂ / operator class math / start Sm"
+  expect find(design_of(lines)).map(found => found.characters) == [CharSet.of_chars(['∂'])]
+}
+
 test "a class stands for the listed operators that it matches" {
   expect find(design_of("operator class run / start + * / continue * / operators + *"))
       .map(found => found.title)

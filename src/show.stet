@@ -10,7 +10,7 @@ pub fn is_visible(char: Char) -> Bool {
 }
 
 // Characters with lower ranks make plainer examples.
-pub fn rank(char: Char) -> Int {
+fn rank(char: Char) -> Int {
   match char {
     'a'..='z' => 0
     'A'..='Z' | '0'..='9' => 1
@@ -18,6 +18,9 @@ pub fn rank(char: Char) -> Int {
     else => if char != ' ' and is_visible(char) { 3 } else { 4 }
   }
 }
+
+// A key that sorts the plainest characters first.
+pub fn plainness(char: Char) -> (Int, Int) { (rank(char), Int(char)) }
 
 // Returns the first character of the lowest rank. The set can't hold surrogates.
 pub fn plainest(members: CharSet) -> Char? {

@@ -2,6 +2,7 @@
 import re
 import unicodedata
 from collections import defaultdict
+from functools import cached_property
 
 BY_CATEGORY = {}
 for code in range(0x110000):
@@ -56,11 +57,26 @@ class Design:
         self.listed |= {chr(code_of(w)) if w.startswith("U+") else w: "operator" for w in operators}
         self.form = rng.choice(["NFC", "NFD", "NFKC", "NFKD"])
         lines = [["normalize", self.form], ["keywords", *keywords], ["operators", *operators]]
-        self.classes = {}
+        self.classes, self.roles = {}, {"keyword": "word", "operator": "operator"}
         for name in "abc":
             body, self.classes[f"<{name}>"] = draw_class(rng)
-            lines += [[rng.choice(["word", "operator"]), "class", name], *body]
+            self.roles[f"<{name}>"] = role = rng.choice(["word", "operator"])
+            lines += [[role, "class", name], *body]
         self.text = "\n".join(map(" ".join, lines))
+        self.tables = [table for tables in self.classes.values() for table in tables]
+        self.listed_chars = set("".join(self.listed))
+
+    def traits_of(self, char):
+        """All that the scanner can tell about a character."""
+        return char if char in self.listed_chars else tuple(ord(char) in table for table in self.tables)
+
+    @cached_property
+    def alike(self):
+        """The characters that the design uses, in groups with the same traits, by the first of each."""
+        groups = defaultdict(set)
+        for char in self.listed_chars.union(map(chr, set().union(*self.tables))):
+            groups[self.traits_of(char)].add(char)
+        return {min(group): group for group in groups.values()}
 
     def kinds_of(self, text):
         kinds = [self.listed[text]] if text in self.listed else []

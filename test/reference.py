@@ -8,7 +8,7 @@ import random
 import re
 import unicodedata
 from collections import Counter
-from itertools import combinations
+from itertools import combinations, product
 
 from model import Design
 from program import expand, parse_findings, parse_ranges, run, unquote_all
@@ -28,9 +28,9 @@ def check_tables(design, report):
             assert parse_ranges(printed[1] if printed else "") == ranges
 
 
-def title_of(token):
-    kind, text = token
-    return kind if kind.startswith("<") else f"{kind} {text}"
+def fusion_title(tokens):
+    names = [{"keyword": "a keyword", "operator": f"operator {text}"}.get(kind, kind) for kind, text in tokens]
+    return " then ".join(names) + " can fuse"
 
 
 def check_example(design, found):
@@ -47,8 +47,7 @@ def check_example(design, found):
         spaced = " ".join(texts)
         assert first[:2] == (("apart", [spaced]) if design.scan(spaced) == first.tokens else ("each alone", texts))
         assert second.texts == ["".join(texts)], found
-        titles = ["a keyword" if token[0] == "keyword" else title_of(token) for token in first.tokens]
-        assert unquote_all(found.title) == " then ".join(titles) + " can fuse", found
+        assert unquote_all(found.title) == fusion_title(first.tokens), found
     else:
         assert [unicodedata.normalize(design.form, text) for text in first.texts] == second.texts, found
 
@@ -68,6 +67,39 @@ def check_overlaps(design, findings):
         [text] = found.first.texts
         assert (unquote_all(found.title), found.chars) == (title, chars), title
         assert (found.first.tokens, found.second.tokens) == ([(first, text)], [(second, text)]), title
+
+
+def sample_tokens(design):
+    """A token for each way that one can begin, and each set of rules that can then match it."""
+    parts = {text[start:end] for text in design.listed for start, end in combinations(range(len(text) + 1), 2)}
+    # A token may need a character to set it apart from each of the two other classes.
+    endings = ["".join(chars) for size in range(3) for chars in product(design.alike, repeat=size)]
+    samples = {}
+    for beginning, ending in product(parts.union(design.alike), endings):
+        if kinds := design.kinds_of(beginning + ending):
+            samples.setdefault((beginning, *kinds), (kinds[0], beginning + ending))
+    return set(samples.values())
+
+
+def check_pairs(design, findings):
+    """Each pair that fuses is reported, and two classes' finding has just the characters that do."""
+    reported = {unquote_all(found.title): found.chars for found in findings if found.section == "Fusions"}
+    swallowed = {title: set() for title in reported}
+    for left, right in product(sample_tokens(design), repeat=2):
+        if design.roles[left[0]] == design.roles[right[0]] == "word":
+            continue
+        if design.scan(left[1] + right[1]) == [left, right]:
+            continue
+
+        # A class that runs on from a listed operator stands for it.
+        longer = design.kinds_of(left[1] + right[1][0])[:1] if left[0] == "operator" else []
+        lefts = [left] + [(kind, "") for kind in longer if kind in design.classes]
+        assert any(fusion_title([each, right]) in reported for each in lefts), (left, right)
+        if left[0] in design.classes and right[0] in design.classes:
+            swallowed[fusion_title([left, right])] |= design.alike[right[1][0]]
+
+    for title, chars in reported.items():
+        assert chars == swallowed[title], title
 
 
 def check_no_change_is_missed(design, report):
@@ -91,6 +123,7 @@ for seed in range(16):
         for found in findings:
             check_example(design, found)
         check_overlaps(design, findings)
+        check_pairs(design, findings)
         assert code == (1 if findings else 0)
         labels.update(found.first.label for found in findings)
     except AssertionError:
