@@ -5,8 +5,9 @@ import functools
 import itertools
 import sys
 import unicodedata
+from collections import defaultdict
 
-from stet import CategoryRun, Form, Range, Rewrite
+from stet import CategoryRun, Follower, Form, Range, Rewrite
 
 
 def every_char():
@@ -34,15 +35,62 @@ def decomposable_chars() -> list[str]:
 
 
 @functools.cache
+def marks() -> list[tuple[str, int]]:
+    ranges = [run.range for run in category_runs() if run.category.startswith("M")]
+    chars = (chr(code) for each in ranges for code in range(each.first, each.last + 1))
+    return [(char, unicodedata.combining(char)) for char in chars if unicodedata.combining(char)]
+
+
+def ways_to_write(char: str) -> list[str]:
+    parts = unicodedata.normalize("NFD", char)
+    # A single part is a character in its own right, so it isn't listed under this one.
+    return [char, parts] if len(parts) > 1 else [char]
+
+
+@functools.cache
 def rewrites(form: Form) -> list[Rewrite]:
     found = []
     for char in decomposable_chars():
-        parts = unicodedata.normalize("NFD", char)
-        # A single part is a character in its own right, so it isn't listed under this one.
-        for written in [char, parts] if len(parts) > 1 else [char]:
+        for written in ways_to_write(char):
             normal = normalize(form, written)
             if normal != written:
                 found.append(Rewrite(char, written, normal))
+    return found
+
+
+@functools.cache
+def possible_bases() -> dict[str, set[str]]:
+    """For each later part of a composed character, all that it composes with, and perhaps more."""
+    families = defaultdict(set)
+    for char in decomposable_chars():
+        if unicodedata.is_normalized("NFC", char):
+            families[unicodedata.normalize("NFD", char)[0]].add(char)
+
+    bases = defaultdict(set)
+    for root, family in families.items():
+        for char in family:
+            parts = unicodedata.normalize("NFD", char)
+            if len(parts) > 1 and unicodedata.combining(parts[-1]):
+                # A mark can pass those that its base already has, as a dot below passes é's accent.
+                bases[parts[-1]] |= {root, *family}
+            elif len(parts) > 1:
+                bases[parts[-1]].add(unicodedata.normalize("NFC", parts[:-1]))
+    return dict(bases)
+
+
+@functools.cache
+def followers(form: Form) -> list[Follower]:
+    label = form.name.upper()
+    bases = possible_bases() if label.endswith("C") else {}
+    beginnings = bases.keys() | dict(marks()).keys()
+    found = []
+    for char in sorted(beginnings.union(decomposable_chars())):
+        beginning = unicodedata.normalize(label[:-1] + "D", char)[0]
+        for written in ways_to_write(char) if beginning in beginnings else []:
+            normal = unicodedata.normalize(label, written)
+            tried = [(base, unicodedata.normalize(label, base + written)) for base in sorted(bases.get(beginning, []))]
+            joins = [(base, joined) for base, joined in tried if joined != base + normal and unicodedata.is_normalized(label, base)]
+            found.append(Follower(Rewrite(char, written, normal), joins))
     return found
 
 

@@ -11,8 +11,12 @@ pub table Form | label: Str {
   nfkd         | "NFKD"
 }
 
-// A way to write `char` that normalization changes: the character itself, or its canonical parts.
+// A way to write `char`, as itself or in its canonical parts, and what normalization makes of it.
 pub data Rewrite { char: Char, written: Text, normal: Text }
+
+// A text that normalization may compose with the character before it, or move in front of it.
+// `joins` has each normal character that it composes with, and the normal form of the two together.
+pub data Follower { rewrite: Rewrite, joins: List<(Char, Text)> }
 
 pub port Ucd {
   version() readonly -> Text
@@ -20,8 +24,14 @@ pub port Ucd {
   // Covers every code point once, in order.
   category_runs() readonly -> List<CategoryRun>
 
-  // Lists all of them, in the order of their characters.
+  // Lists all that normalization changes, in the order of their characters.
   rewrites(form: Form) readonly -> List<Rewrite>
+
+  // Lists all of them, even those that stay as they are when they're alone.
+  followers(form: Form) readonly -> List<Follower>
+
+  // Each character that normalization sorts, with the combining class that it's sorted by.
+  marks() readonly -> List<(Char, Int)>
 
   normalize(form: Form, text: Str) readonly -> Text
 

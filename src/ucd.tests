@@ -26,6 +26,24 @@ test "rewrites include single characters and sequences that compose" {
   expect Ucd.rewrites(:nfd).has(Rewrite { char: '가', written: "가", normal: "\u{1100}\u{1161}" })
 }
 
+fn joins_of(form: Form, written: Str) -> List<(Char, Text)>? {
+  Ucd.followers(form).first_where(each => each.rewrite.written == written)?.joins
+}
+
+test "a follower lists what it composes with" {
+  expect joins_of(:nfc, each("\u{300}", "\u{340}"))?.has(('i', "ì")) == true
+  expect joins_of(:nfc, "\u{323}")?.has(('é', "ẹ\u{301}")) == true
+  expect joins_of(:nfc, "\u{11A8}")?.has(('가', "각")) == true
+  expect joins_of(:nfkc, "\u{FF9E}")?.has(('カ', "ガ")) == true
+}
+
+test "a mark that composes with nothing is still a follower, and a letter isn't" {
+  expect joins_of(:nfc, "\u{316}")?.size == 0
+  expect joins_of(:nfd, "\u{300}")?.size == 0
+  expect joins_of(:nfc, each("a", "é", "\u{FF9E}")) is none
+  expect Ucd.marks().has(('\u{316}', 220))
+}
+
 test "names and normal forms come from Python" {
   expect Ucd.name('λ') == "GREEK SMALL LETTER LAMDA"
   expect Ucd.name('\u{0}') is none
