@@ -3,6 +3,7 @@
 // each state has tried them all.
 import ./alphabet { Alphabet }
 import ./design { Design, Pattern, Rule }
+import ./scanner { Match }
 
 pub data State {
   sample: List<Char>,  // A shortest text that leads here.
@@ -49,6 +50,30 @@ pub fn Automaton.state_of(self, text: [Char]) -> Size? {
   var state: Size = 0
   for char in text { state = try @states[state].next.get(char) }
   state
+}
+
+// The rules of the tokens that the scanner finds in any text, with none for a stray. Unlike the
+// scanner, this takes no longer if there are many rules, so a search can sift its tries with it.
+pub fn Automaton.rules_in(self, text: [Char]) -> List<Size?> {
+  var rules = List<Size?>(), at = 0
+  while at < text.size {
+    found = @longest_match(text[at..])
+    if found.rule is not none or text[at] != ' ' { rules.push(found.rule) }
+    at += found.size
+  }
+
+  rules
+}
+
+fn Automaton.longest_match(self, text: [Char]) -> Match {
+  var best = Match { rule: none, size: 1 }, state: Size = 0
+  for at, char in text {
+    stand_in = @alphabet.stand_in(char) else break
+    state = @states[state].next.get(stand_in) else break
+    if @states[state].rule is some(rule) { best = Match { rule, size: at + 1 } }
+  }
+
+  best
 }
 
 // A point in a run of tokens that are written with no spaces. `state` is that of the last token so

@@ -1,5 +1,4 @@
 import ./helpers { design_of }
-import ./scanner
 import ./show
 
 test "a million characters come down to the few that differ" {
@@ -19,4 +18,21 @@ test "a text's state has the rule that the scanner gives it" (picks: List<u8>) {
   automaton = Automaton.of(design)
   rule = if automaton.state_of(text) is some(at) { automaton.states[at].rule } else { none }
   expect rule == if scanner.scan(design.rules, none, text) is [only] { only.rule } else { none }
+}
+
+test "any short text's rules are those that the scanner finds" {
+  design = design_of(
+    "word class n / start a..z / continue a..z + / keywords ab / operators + +++ +a / "
+      + each("", "operator class o / start a + / continue U+0020", "word class gap / start Zs")
+  )
+
+  automaton = Automaton.of(design)
+  var texts: List<List<Char>> = [[]]
+  for _ in 0..5 {
+    texts = texts.flat_map(text => "abz+ ?".char_list().map(char => text + [char]))
+    for text in texts {
+      expect automaton.rules_in(text)
+        == scanner.scan(design.rules, none, text).map(token => token.rule)
+    }
+  }
 }
