@@ -28,7 +28,13 @@
 - Characters that change in the same way share a finding. Text that's invalid both before and after
   normalization isn't reported. Text that becomes valid is, after the changes to valid text.
 - Normalization is tried on each character and on its full canonical decomposition, alone and after
-  the start of each class. Other sequences aren't tried.
+  each character that starts a class. Other sequences aren't tried. A start is tried for the first
+  class that has it, and not if normalization changes it. A class that's left with no start is tried
+  with its own, but only on characters whose normal form differs in whether it can continue the class.
+- A character that's reported alone is reported again after a class's start only if it differs that
+  way too, and isn't itself a token of that class, before or after.
+- A character is listed once for each class and way of writing it. If it changes in several ways, a
+  change to valid text is preferred, and then the plainest start.
 - A spelling's finding lists the characters that can stand for a part of the token, or that can be
   written in parts. An operator's other spellings count only if the scanner accepts them as written.
 - There's one fusion finding for each two rules. All keywords count as one rule, and a class that

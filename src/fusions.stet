@@ -5,10 +5,9 @@ import ./design { Design, Rule }
 import ./finding { Example, Finding, Probe }
 import ./scanner { Token }
 
-pub fn find(design: Design) -> List<Finding> {
+pub fn find(design: Design, automaton: Automaton) -> List<Finding> {
   claim every found in result { shows_its_title(design.rules, found) }
 
-  automaton = Automaton.of(design)
   runs = pairs(design, automaton) + longer_runs(design, automaton).map(tokens => Run { tokens })
   runs.map(run => finding_for(design.rules, run.tokens, automaton.alphabet.members(run.swallowed)))
 }

@@ -3,7 +3,9 @@ import ./charset { Range }
 import ./design { Class, Role }
 import ./helpers { design_of, outline }
 
-fn fusions_in(lines: Str) -> List<Text> { outline(find(design_of(lines))) }
+fn findings(design: Design) -> List<Finding> { find(design, Automaton.of(design)) }
+
+fn fusions_in(lines: Str) -> List<Text> { outline(findings(design_of(lines))) }
 
 test "two operators that make a third, or the start of one that's longer" {
   expect fusions_in("operators - > >> ->") == [
@@ -51,16 +53,16 @@ test "a name swallows an operator that can continue it, and so do all keywords" 
 
 test "two classes' finding has the characters to exclude" {
   lines = "word class name / start a / continue a ∞ ∂ / operator class math / start Sm"
-  expect find(design_of(lines)).map(found => found.characters) == [CharSet.of_chars(['∂', '∞'])]
+  expect findings(design_of(lines)).map(found => found.characters) == [CharSet.of_chars(['∂', '∞'])]
 }
 
 test "a character that begins no token of the second class isn't among them" {
   lines = "word class name / start a ∞ / continue a ∞ ∂ / operator class math / start Sm"
-  expect find(design_of(lines)).map(found => found.characters) == [CharSet.of_chars(['∂'])]
+  expect findings(design_of(lines)).map(found => found.characters) == [CharSet.of_chars(['∂'])]
 }
 
 test "a class stands for the listed operators that it matches" {
-  expect find(design_of("operator class run / start + * / continue * / operators + *"))
+  expect findings(design_of("operator class run / start + * / continue * / operators + *"))
       .map(found => found.title)
     == [`<run> then operator "*" can fuse`, `<run> then <run> can fuse`]
 }
@@ -148,7 +150,7 @@ test "every pair that fuses is found, and every one that's found fuses" (sketche
   design = design_from(sketches)
   rules = design.rules
   var reported = Set<(Text, Text)>()
-  for found in find(design) {
+  for found in findings(design) {
     apart = found.example.first.tokens
     expect found.example.second.tokens[0].chars.size > apart[0].chars.size
     if apart is [left, right] {
@@ -226,7 +228,7 @@ test "the longer runs that are found are those that trying every short run finds
   for seed in 0..400 {
     design = design_with_long_tokens(u64(seed))
     rules = design.rules
-    found = find(design).map(each => each.example.first.tokens)
+    found = findings(design).map(each => each.example.first.tokens)
     expect found.all(run => is_worth_telling(rules, run))
 
     reported = found.map(run => names_of(rules, run))

@@ -2,6 +2,7 @@
 import cli
 import io
 import system
+import ./automaton { Automaton }
 import ./definition
 import ./fusions
 import ./normalization
@@ -50,17 +51,18 @@ fn run(options: Options) -> u8 {
     return 0
   }
 
+  automaton = Automaton.of(design)
   sections = [
     Section { heading: "Overlaps", findings: overlaps.find(design) },
     Section {
       heading: "Normalization",
-      findings: design.forms.flat_map(form => normalization.find(design, form)),
+      findings: design.forms.flat_map(form => normalization.find(design, automaton, form)),
     },
     Section {
       heading: "Spellings",
       findings: design.forms.flat_map(form => spellings.find(design, form)),
     },
-    Section { heading: "Fusions", findings: fusions.find(design) },
+    Section { heading: "Fusions", findings: fusions.find(design, automaton) },
   ]
 
   print(report.as_text(design, sections, options.all) + tables.as_text(classes))

@@ -1,31 +1,37 @@
 // Finds characters that change class under normalization, alone or inside a token.
+import ./automaton { Automaton }
 import ./charset { CharSet, Range }
 import ./design { Class, Design, Rule }
 import ./finding { Example, Finding, Probe, Reading }
+import ./leads { Leads, is_changed }
 import ./scanner { Token }
 import ./show
-import ./ucd { Form, Rewrite, Ucd }
+import ./ucd { Follower, Form, Rewrite, Ucd }
 
 // Thousands of characters can change in the same way, so they share a finding.
 type Group { chars: List<Char>, example: Example }
 
-// A class, and some of the characters that start it, to put in front of the one that's being tried.
-type Context { rule: Size, class: Class, leads: List<Char> }
+// A class, with the characters that start it, to put in front of the one that's being tried. Its
+// own leads are those that normalization leaves alone and that start no earlier class.
+type Context { rule: Size, class: Class, leads: Leads, has_own_leads: Bool }
 
-pub fn find(design: Design, form: Form) -> List<Finding> {
+pub fn find(design: Design, automaton: Automaton, form: Form) -> List<Finding> {
   rewrites = Ucd.rewrites(form)
-  contexts = contexts_of(design, rewrites)
-  var groups = Map<Text, Group>()
-  for rewrite in rewrites {
-    alone = change(design.rules, form, rewrite.written, rewrite.normal)
-    if alone is some(example) {
+  var contexts = contexts_of(design, automaton, form, rewrites), groups = Map<Text, Group>()
+  for Follower { rewrite, joins } in texts_to_try(form, rewrites) {
+    var alone: Example? = none
+    if is_changed(automaton, rewrite.written, rewrite.normal) {
+      example = example_of(design.rules, form, rewrite.written, rewrite.normal)
       add(edit groups, title(design.rules, form, rewrite, example), rewrite.char, example)
+      alone = example
     }
 
-    for context in contexts {
-      if alone is some(example) and enters_or_leaves(example, context.rule) { continue }
+    for edit context in contexts {
+      if not is_worth_trying(context, rewrite, alone) { continue }
 
-      example = change_inside(design.rules, form, rewrite, context) else continue
+      lead = context.leads.best(automaton, rewrite, joins) else continue
+      written = "{lead}{rewrite.written}"
+      example = example_of(design.rules, form, written, Ucd.normalize(form, written))
       heading =
         "{title(design.rules, form, rewrite, example)}, after the start of <{context.class.name}>"
       add(edit groups, heading, rewrite.char, example)
@@ -42,37 +48,28 @@ pub fn find(design: Design, form: Form) -> List<Finding> {
   findings.sorted_by(found => found.example.first.is_refused())
 }
 
-pub fn before_and_after(rules: [Rule], form: Form, written: Str, normal: Str) -> Example? {
+// Each way to write a character that normalization can change, alone or after another character.
+fn texts_to_try(form: Form, rewrites: [Rewrite]) -> List<Follower> {
+  var texts = Map.of(rewrites, rewrite => (rewrite, Follower { rewrite, joins: [] }))
+  for follower in Ucd.followers(form) { texts[follower.rewrite] = follower }
+  texts.values().sorted_by(each => each.rewrite.char)
+}
+
+// For two texts that are known to be read differently.
+pub fn example_of(rules: [Rule], form: Form, written: Str, normal: Str) -> Example {
   Example.of(
     rules,
     Probe { label: "as written", texts: [written.char_list()] },
     Probe { label: "after {form.label}", texts: [normal.char_list()] },
-  )
+  ) else panic("the search saw that the two are read differently")
 }
 
-// Text that's refused both before and after is no surprise.
-fn change(rules: [Rule], form: Form, written: Str, normal: Str) -> Example? {
-  example = try before_and_after(rules, form, written, normal)
-  before = example.first.tokens.map(token => token.rule)
-  after = example.second.tokens.map(token => token.rule)
-  is_always_refused = example.first.is_refused() and example.second.is_refused()
-  if before == after or is_always_refused { none } else { example }
-}
-
-fn change_inside(rules: [Rule], form: Form, rewrite: Rewrite, context: Context) -> Example? {
-  if continues(context.class, rewrite.written) == continues(context.class, rewrite.normal) {
-    return none
-  }
-
-  // A mark may compose with one lead and so hide a change that another lead shows.
-  for lead in context.leads {
-    written = "{lead}{rewrite.written}"
-    if change(rules, form, written, Ucd.normalize(form, written)) is some(example) {
-      return example
-    }
-  }
-
-  none
+// A character that's reported alone is reported again only if normalization changes whether it can
+// continue the class. The same goes for a class whose leads might be the cause of the change.
+fn is_worth_trying(context: Context, rewrite: Rewrite, alone: Example?) -> Bool {
+  if alone is none and context.has_own_leads { return true }
+  if alone is some(example) and enters_or_leaves(example, context.rule) { return false }
+  continues(context.class, rewrite.written) != continues(context.class, rewrite.normal)
 }
 
 fn continues(class: Class, text: Str) -> Bool { text.char_list().all(char => class.rest.has(char)) }
@@ -82,30 +79,28 @@ fn enters_or_leaves(example: Example, rule: Size) -> Bool {
   [example.first, example.second].any(reading => reading.tokens is [only] and only.rule == rule)
 }
 
-// Every mark has a letter from a to z that it doesn't compose with.
-const leads_tried = 26
-
-fn contexts_of(design: Design, rewrites: [Rewrite]) -> List<Context> {
+fn contexts_of(
+  design: Design,
+  automaton: Automaton,
+  form: Form,
+  rewrites: [Rewrite],
+) -> List<Context> {
   unstable = CharSet.of_chars(rewrites.filter(is_one_char).map(rewrite => rewrite.char))
   var contexts = List<Context>(), taken = List<Range>()
   for (rule, class) in design.classes() {
-    // The best leads stay as they are and start no earlier class, but there may be none such.
-    best = class.start.without(unstable).without(CharSet.of(taken))
-    leads = plainest_few(if best.is_empty() { class.start } else { best })
-    contexts.push(Context { rule, class, leads })
+    own = class.start.without(unstable).without(CharSet.of(taken))
+    members = if own.is_empty() { class.start } else { own }
+    contexts.push(Context {
+      rule,
+      class,
+      leads: Leads.of(automaton, form, members, unstable),
+      has_own_leads: not own.is_empty(),
+    })
+
     taken.extend(class.start.ranges)
   }
 
   contexts
-}
-
-fn plainest_few(members: CharSet) -> List<Char> {
-  var chars = List<Char>()
-  while chars.size < leads_tried {
-    chars.push(show.plainest(members.without(CharSet.of_chars(chars))) else break)
-  }
-
-  chars
 }
 
 fn is_one_char(rewrite: Rewrite) -> Bool { rewrite.written.char_count() == 1 }

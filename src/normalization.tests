@@ -1,8 +1,13 @@
 import ./helpers { design_of, outline }
 
+fn findings(lines: Str, form: Form) -> List<Finding> {
+  design = design_of(lines)
+  find(design, Automaton.of(design), form)
+}
+
 // Only the findings that have this character.
 fn changes(lines: Str, form: Form, char: Char) -> List<Text> {
-  outline(find(design_of(lines), form).filter(found => found.characters.has(char)))
+  outline(findings(lines, form).filter(found => found.characters.has(char)))
 }
 
 test "a character that moves to another class" {
@@ -12,7 +17,7 @@ test "a character that moves to another class" {
 
 test "a character that stays in its class is no problem" {
   expect changes("word class name / start L", :nfkc, 'ℓ').is_empty()
-  expect find(design_of("word class name / start a..z"), :nfc).is_empty()
+  expect findings("word class name / start a..z", :nfc).is_empty()
 }
 
 test "a character that normalizes to an excluded one" {
@@ -48,18 +53,56 @@ test "a lead that composes doesn't hide a change" {
     == [`NFC turns <name> into invalid text, after the start of <name>: "b\u{0340}" "b\u{0300}"`]
 }
 
+test "a mark that can't continue a token is let in by composing with its start" {
+  lines = "word class name / start Ll / continue Ll"
+  heading = "NFC turns invalid text into <name>, after the start of <name>: "
+  expect changes(lines, :nfc, '\u{340}') == [heading + `"a\u{0300}" "à"`]
+
+  // Only Greek letters take this one.
+  expect changes(lines, :nfc, '\u{343}').size == 1
+  expect changes("word class name / start i ì", :nfc, '\u{340}') == [heading + `"i\u{0300}" "ì"`]
+}
+
+test "a second accent composes into a character that isn't allowed" {
+  expect changes("word class name / start â / continue U+0301", :nfc, '\u{301}')
+    == [`NFC turns <name> into invalid text, after the start of <name>: "â\u{0301}" "ấ"`]
+}
+
+test "a character turns into the end of one token and the start of another" {
+  expect changes("word class name / start x / continue 1 / operators .", :nfkc, '⒈')
+    == [`NFKC turns invalid text into token sequence, after the start of <name>: "x⒈" "x1."`]
+}
+
+test "a mark is moved in front of the one that starts the token" {
+  expect changes("operator class o / start U+0316 U+0345 / continue U+0301", :nfd, '\u{301}') == [
+    `NFD turns <o> into invalid text, after the start of <o>: "\u{0345}\u{0301}" "\u{0301}\u{0345}"`,
+  ]
+}
+
+test "a lead that's valid as written is preferred to a plainer one" {
+  expect changes("word class name / start a e á / keywords e\u{301}", :nfc, '\u{301}')
+    == [`NFC turns keyword into invalid text, after the start of <name>: "e\u{0301}" "é"`]
+}
+
+test "a class whose only start changes isn't said to change every character" {
+  lines = "word class unit / start µ / continue ² U+0301"
+  expect changes(lines, :nfkc, '²')
+    == [`NFKC turns <unit> into invalid text, after the start of <unit>: "µ²" "μ2"`]
+  expect changes(lines, :nfkc, '\u{301}').is_empty()
+}
+
 test "text that's invalid either way is left out" {
   expect changes("word class number / start 1", :nfkc, '⑴').is_empty()
 }
 
 test "characters that change alike share a finding" {
-  [spaces, pluses] = find(design_of("operators +"), :nfkc) else panic("expected two findings")
+  [spaces, pluses] = findings("operators +", :nfkc) else panic("expected two findings")
   expect spaces.title == "NFKC turns invalid text into white space"
   expect pluses.title == "NFKC turns invalid text into operator"
   expect pluses.characters == CharSet.of_chars("⁺₊\u{FB29}﹢＋".char_list())
 }
 
 test "changes to valid text come first" {
-  expect find(design_of("operators + ＋"), :nfkc)[0].title
+  expect findings("operators + ＋", :nfkc)[0].title
     == "NFKC turns operator into a different operator"
 }

@@ -2,7 +2,7 @@
 import ./charset { CharSet }
 import ./design { Design, Rule }
 import ./finding { Example, Finding }
-import ./normalization { before_and_after }
+import ./normalization { example_of }
 import ./show
 import ./ucd { Form, Rewrite, Ucd }
 
@@ -81,9 +81,4 @@ fn swaps(text: Str) -> List<Candidate> {
   }
 
   candidates
-}
-
-fn example_of(rules: [Rule], form: Form, written: Str, normal: Str) -> Example {
-  before_and_after(rules, form, written, normal)
-    else panic("only one of the two texts is the listed token")
 }

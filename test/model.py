@@ -1,17 +1,30 @@
 """Draws designs, and says what they mean by a plain model that shares no code with the program."""
+import random
 import re
 import unicodedata
-from collections import defaultdict
+from collections import defaultdict, namedtuple
 from functools import cached_property
 
 BY_CATEGORY = {}
 for code in range(0x110000):
     BY_CATEGORY.setdefault(unicodedata.category(chr(code)), set()).add(code)
 
-ITEMS = """L Lu Ll Lm Mn Nd No Sm So Po Zs Cs a..z 0..9 α..ω U+0370..U+03FF U+2070..U+209F
-    U+2200..U+22FF U+D000..U+E100 U+10FFF0..U+10FFFF _ · + = < λ μ é ∂""".split()
-KEYWORDS = "if let final für λ μ µ OK".split()
-OPERATORS = r'+ - = == < <- -> > <=> . ... · ≠ ∬ ∫ mod " \ U+0338'.split()
+Words = namedtuple("Words", "items keywords operators")
+
+BROAD = Words(
+    """L Lu Ll Lm Mn Nd No Sm So Po Zs Cs a..z 0..9 α..ω U+0370..U+03FF U+2070..U+209F
+    U+2200..U+22FF U+D000..U+E100 U+10FFF0..U+10FFFF _ · + = < λ μ é ∂""".split(),
+    "if let final für λ μ µ OK".split(),
+    r'+ - = == < <- -> > <=> . ... · ≠ ∬ ∫ mod " \ U+0338'.split(),
+)
+
+# Small sets, whose characters compose with, turn into or are sorted among each other.
+TANGLED = Words(
+    """a..z i ì â ấ é ẹ α..ω ἀ ｆ ｉ ﬁ 1 ⒈ ŀ · . ․ ‥ = ＝ ⩵ < ＜ ＞ ≠ ≮ U+0020 U+0300..U+0301 U+0316 U+0323
+    U+0338 U+0340..U+0345 U+1100..U+11FF 가 각 カ ガ U+FF9E""".split(),
+    "if fi ì ấ ẹ\u0301 q\u0323\u0301 각 ガ ｆi e\u0301".split(),
+    "= == === < <= <=> ≠ ≠= =\u0338 ≮ . .. ... · 1. U+0316".split(),
+)
 
 
 def code_of(word):
@@ -29,15 +42,15 @@ def codes_of(items):
     return codes - BY_CATEGORY["Cs"]
 
 
-def draw_class(rng):
+def draw_class(rng, words):
     """Returns a class's lines, of which any may be repeated, and the two tables that they mean."""
     directives = ["start", "continue", "except"]
     directives += rng.choices(directives, k=rng.randint(0, 3))
     included, excluded, lines = defaultdict(list), defaultdict(list), []
     for directive in directives:
-        items = [] if directive == "except" else rng.sample(ITEMS, 3)
+        items = [] if directive == "except" else rng.sample(words.items, 3)
         # Exclusions often name what another line includes, so that they have something to beat.
-        pool = ITEMS + 3 * (included["start"] + included["continue"])
+        pool = words.items + 3 * (included["start"] + included["continue"])
         banned = rng.sample(pool, 2 if directive == "except" else rng.randint(0, 2))
         included[directive] += items
         excluded[directive] += banned
@@ -51,32 +64,37 @@ def draw_class(rng):
 
 
 class Design:
-    def __init__(self, rng):
-        keywords, operators = rng.sample(KEYWORDS, 3), rng.sample(OPERATORS, 8)
+    def __init__(self, rng, words):
+        keywords, operators = rng.sample(words.keywords, 3), rng.sample(words.operators, 8)
         self.listed = {word: "keyword" for word in keywords}
         self.listed |= {chr(code_of(w)) if w.startswith("U+") else w: "operator" for w in operators}
         self.form = rng.choice(["NFC", "NFD", "NFKC", "NFKD"])
         lines = [["normalize", self.form], ["keywords", *keywords], ["operators", *operators]]
         self.classes, self.roles = {}, {"keyword": "word", "operator": "operator"}
         for name in "abc":
-            body, self.classes[f"<{name}>"] = draw_class(rng)
+            body, self.classes[f"<{name}>"] = draw_class(rng, words)
             self.roles[f"<{name}>"] = role = rng.choice(["word", "operator"])
             lines += [[role, "class", name], *body]
         self.text = "\n".join(map(" ".join, lines))
         self.tables = [table for tables in self.classes.values() for table in tables]
-        self.listed_chars = set("".join(self.listed))
+        self.special_chars = set(" " + "".join(self.listed))
 
     def traits_of(self, char):
         """All that the scanner can tell about a character."""
-        return char if char in self.listed_chars else tuple(ord(char) in table for table in self.tables)
+        return char if char in self.special_chars else tuple(ord(char) in table for table in self.tables)
 
     @cached_property
     def alike(self):
         """The characters that the design uses, in groups with the same traits, by the first of each."""
         groups = defaultdict(set)
-        for char in self.listed_chars.union(map(chr, set().union(*self.tables))):
+        for char in self.special_chars.union(map(chr, set().union(*self.tables))):
             groups[self.traits_of(char)].add(char)
         return {min(group): group for group in groups.values()}
+
+    @cached_property
+    def stand_ins(self):
+        """A table for `translate`, so that texts that are alike are scanned once. No design uses NUL."""
+        return defaultdict(lambda: "\0", {ord(char): first for first, group in self.alike.items() for char in group})
 
     def kinds_of(self, text):
         kinds = [self.listed[text]] if text in self.listed else []
@@ -94,3 +112,14 @@ class Design:
                 tokens.append((favorite if favorite in kinds else [*kinds, "stray"][0], text[:size]))
             text = text[size:]
         return tokens
+
+
+def check_designs(check, words, seeds):
+    """Runs a check on each seed's design, and prints the design if it fails."""
+    for seed in seeds:
+        design = Design(random.Random(seed), words)
+        try:
+            check(design)
+        except Exception:
+            print(design.text)
+            raise

@@ -4,13 +4,12 @@
 Every table is compared code point by code point, and every printed example is scanned again.
 """
 import json
-import random
 import re
 import unicodedata
 from collections import Counter
 from itertools import combinations, product
 
-from model import Design
+from model import BROAD, TANGLED, check_designs
 from program import expand, parse_findings, parse_ranges, run, unquote_all
 
 
@@ -112,23 +111,21 @@ def check_no_change_is_missed(design, report):
             assert [kind for kind, _ in design.scan(normal)] == design.kinds_of(chr(code))[:1], hex(code)
 
 
-labels = Counter()
-for seed in range(16):
-    design = Design(random.Random(seed))
-    try:
-        code, report = run(design, "--all")
-        check_tables(design, report)
-        check_no_change_is_missed(design, report)
-        findings = parse_findings(report)
-        for found in findings:
-            check_example(design, found)
-        check_overlaps(design, findings)
-        check_pairs(design, findings)
-        assert code == (1 if findings else 0)
-        labels.update(found.first.label for found in findings)
-    except AssertionError:
-        print(design.text)
-        raise
+def check(design):
+    code, report = run(design, "--all")
+    check_tables(design, report)
+    check_no_change_is_missed(design, report)
+    findings = parse_findings(report)
+    for found in findings:
+        check_example(design, found)
+    check_overlaps(design, findings)
+    check_pairs(design, findings)
+    assert code == (1 if findings else 0)
+    labels.update(found.first.label for found in findings)
 
+
+labels = Counter()
+check_designs(check, BROAD, range(16))
+check_designs(check, TANGLED, range(6))
 assert labels.total() > 200 and labels["apart"] and labels["each alone"], labels
 print(labels.total(), "examples checked")

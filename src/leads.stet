@@ -1,0 +1,103 @@
+// Chooses the lead: the character to start a token with, so that a change in the next one shows.
+import ./alphabet
+import ./automaton { Automaton }
+import ./charset { CharSet }
+import ./show
+import ./ucd { Form, Rewrite, Ucd }
+
+// All that the scanner and the sorting of marks can tell about a text.
+type Shape = List<Traits>
+type Traits { stand_in: Char?, is_space: Bool, combining_class: Int? }
+
+pub type Leads {
+  form: Form,
+  members: CharSet,
+  marks: Map<Char, Int>,
+  unstable: CharSet,
+  cells: Map<Char, CharSet>,  // The members that have the same shape, by the plainest of them.
+  known: Map<(Shape, Shape), Char?>,
+}
+
+// `unstable` has the characters that normalization changes. Such a member is tried only if it's the
+// plainest of its shape, but trying the others that way is as good as trying them all.
+pub fn Leads.of(automaton: Automaton, form: Form, members: CharSet, unstable: CharSet) -> Leads {
+  marks = Ucd.marks()
+  var by_class = Map<Int, List<Char>>()
+  for (mark, class) in marks {
+    if members.has(mark) { by_class.get_or_insert(class, []).push(mark) }
+  }
+
+  changing = members.intersection(unstable)
+  dividers = by_class.map((_, chars) => CharSet.of_chars(chars)) + [changing]
+  cells = automaton.alphabet.cells.values()
+    .flat_map(cell => alphabet.split(cell.intersection(members), dividers))
+  Leads {
+    form,
+    members,
+    marks: Map.of_pairs(marks),
+    unstable: changing,
+    cells: alphabet.by_plainest(cells),
+    known: Map(),
+  }
+}
+
+// Whether normalization changes the rules that a text is read by. Text that's refused both before
+// and after is no surprise.
+pub fn is_changed(automaton: Automaton, written: Str, normal: Str) -> Bool {
+  if written == normal { return false }
+
+  before = automaton.rules_in(written.char_list())
+  after = automaton.rules_in(normal.char_list())
+  before != after and not (before.has(none) and after.has(none))
+}
+
+// Returns the plainest lead that shows a change, and if it can, one that's valid as written.
+// `joins` has the characters that the rewrite composes with.
+pub fn Leads.best(
+  edit self,
+  automaton: Automaton,
+  rewrite: Rewrite,
+  joins: [(Char, Text)],
+) -> Char? {
+  if not joins.is_empty() { return @search(automaton, rewrite, joins) }
+
+  key = (@shape_of(automaton, rewrite.written), @shape_of(automaton, rewrite.normal))
+  if not @known.has(key) { @known[key] = @search(automaton, rewrite, []) }
+  @known[key]
+}
+
+fn Leads.shape_of(self, automaton: Automaton, text: Str) -> Shape {
+  text.char_list().map(char => Traits {
+    stand_in: automaton.alphabet.stand_in(char),
+    is_space: char == ' ',
+    combining_class: @marks.get(char),
+  })
+}
+
+fn Leads.search(self, automaton: Automaton, rewrite: Rewrite, joins: [(Char, Text)]) -> Char? {
+  var tries = joins.filter(((lead, _)) => @members.has(lead))
+  composing = CharSet.of_chars(tries.map(((lead, _)) => lead))
+  for plainest, cell in @cells {
+    // Composing may hide a change that another lead of the same shape shows.
+    other = if composing.has(plainest) { show.plainest(cell.without(composing)) } else { plainest }
+    if other is some(lead) { tries.push((lead, @normal_after(lead, rewrite))) }
+  }
+
+  tries
+    .filter(((lead, normal)) => is_changed(automaton, "{lead}{rewrite.written}", normal))
+    .map(((lead, _)) => lead)
+    .min_by(lead => {
+      is_refused = automaton.rules_in("{lead}{rewrite.written}".char_list()).has(none)
+      (is_refused, show.plainness(lead))
+    })
+}
+
+// For a lead that doesn't compose with the rewrite. Most leave it alone, and need no call to
+// Python.
+fn Leads.normal_after(self, lead: Char, rewrite: Rewrite) -> Text {
+  if @marks.has(lead) or @unstable.has(lead) {
+    Ucd.normalize(@form, "{lead}{rewrite.written}")
+  } else {
+    "{lead}{rewrite.normal}"
+  }
+}
