@@ -35,8 +35,9 @@
   way too, and isn't itself a token of that class, before or after.
 - A character is listed once for each class and way of writing it. If it changes in several ways, a
   change to valid text is preferred, and then the plainest start.
-- A spelling's finding lists the characters that can stand for a part of the token, or that can be
-  written in parts. An operator's other spellings count only if the scanner accepts them as written.
+- A spelling's finding lists the characters that can stand for a part of the token, even an accent,
+  or that can be written in parts. An operator's other spellings count only if the scanner accepts
+  them as written. Marks are tried in every order in which none is moved ahead of more than three.
 - There's one fusion finding for each two rules. All keywords count as one rule, and a class that
   swallows a neighbor stands for the listed operators that it matches.
 - Two classes' fusion lists the characters that can begin the second token of a pair that fuses.

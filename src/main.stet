@@ -60,7 +60,7 @@ fn run(options: Options) -> u8 {
     },
     Section {
       heading: "Spellings",
-      findings: design.forms.flat_map(form => spellings.find(design, form)),
+      findings: design.forms.flat_map(form => spellings.find(design, automaton, form)),
     },
     Section { heading: "Fusions", findings: fusions.find(design, automaton) },
   ]

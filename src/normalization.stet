@@ -85,7 +85,8 @@ fn contexts_of(
   form: Form,
   rewrites: [Rewrite],
 ) -> List<Context> {
-  unstable = CharSet.of_chars(rewrites.filter(is_one_char).map(rewrite => rewrite.char))
+  unstable =
+    CharSet.of_chars(rewrites.filter(each => each.is_one_char()).map(rewrite => rewrite.char))
   var contexts = List<Context>(), taken = List<Range>()
   for (rule, class) in design.classes() {
     own = class.start.without(unstable).without(CharSet.of(taken))
@@ -103,12 +104,10 @@ fn contexts_of(
   contexts
 }
 
-fn is_one_char(rewrite: Rewrite) -> Bool { rewrite.written.char_count() == 1 }
-
 fn title(rules: [Rule], form: Form, rewrite: Rewrite, example: Example) -> Text {
   before = outcome(rules, example.first)
   after = outcome(rules, example.second)
-  how = if is_one_char(rewrite) { "" } else { ", when a character is written in parts" }
+  how = if rewrite.is_one_char() { "" } else { ", when a character is written in parts" }
   "{form.label} turns {before} into {if after == before { "a different " } else { "" }}{after}{how}"
 }
 

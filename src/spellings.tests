@@ -1,6 +1,9 @@
 import ./helpers { design_of, outline }
 
-fn spellings(lines: Str, form: Form) -> List<Text> { outline(find(design_of(lines), form)) }
+fn spellings(lines: Str, form: Form) -> List<Text> {
+  design = design_of(lines)
+  outline(find(design, Automaton.of(design), form))
+}
 
 const names = "word class name / start L / continue L Mn"
 
@@ -42,4 +45,27 @@ test "an operator's other spelling counts only if the scanner accepts it" {
   expect spellings("operators ==", :nfkc).is_empty()
   expect spellings("operators == / operator class math / start ⩵", :nfkc)
     == [`operator "==" has other spellings under NFKC: "⩵" "=="`]
+}
+
+test "an operator's only valid spelling may change a later character, or several" {
+  heading = `operator "==" has other spellings under NFKC: `
+  expect spellings("operators == / operator class wide / start ＝", :nfkc)
+    == [heading + `"＝＝" "=="`]
+  expect spellings("operators == / operator class o / start = / continue ＝", :nfkc)
+    == [heading + `"=＝" "=="`]
+}
+
+test "a character is listed if it can stand for an accent, or for the letter under one" {
+  design = design_of("keywords ì")
+  [found] = find(design, Automaton.of(design), :nfkc) else panic("expected one finding")
+  expect found.characters.has(each('\u{340}', 'ｉ', 'ì'))
+  expect not found.characters.has(each('\u{300}', 'i', 'í'))
+}
+
+test "a tall stack of marks isn't tried in every order" {
+  marks = List.filled_by(14, at => Char.of(u32(0x5B0 + at)) else panic("a Hebrew point"))
+  expect spellings(
+    "keywords a{show.plain(marks)}\u{64B}\u{64C}\u{64D}\u{64E}\u{64F}\u{650}\u{651}\u{652}",
+    :nfd,
+  ).size == 1
 }

@@ -11,8 +11,15 @@ pub table Form | label: Str {
   nfkd         | "NFKD"
 }
 
+// The form that tells the same texts apart, but leaves every character in parts.
+pub fn Form.decomposing(self) -> Form {
+  if self is :nfc | :nfd { :nfd } else { :nfkd }
+}
+
 // A way to write `char`, as itself or in its canonical parts, and what normalization makes of it.
 pub data Rewrite { char: Char, written: Text, normal: Text }
+
+pub fn Rewrite.is_one_char(self) -> Bool { @written.char_count() == 1 }
 
 // A text that normalization may compose with the character before it, or move in front of it.
 // `joins` has each normal character that it composes with, and the normal form of the two together.

@@ -1,0 +1,79 @@
+#!/usr/bin/env python3
+"""Checks the spelling findings of drawn designs against a list of every spelling of each token."""
+import functools
+from collections import Counter, defaultdict
+from unicodedata import combining, is_normalized, normalize
+
+from model import BROAD, TANGLED, check_designs
+from program import parse_findings, run, unquote_all
+
+PARTS = {char: normalize("NFD", char) for char in map(chr, range(0x110000)) if not is_normalized("NFKD", char)}
+IN_PARTS = {char: parts for char, parts in PARTS.items() if len(parts) > 1}
+ANY_PART = set("".join(IN_PARTS.values()))
+MARKS = "".join(filter(combining, map(chr, range(0x110000))))
+
+
+@functools.cache
+def chars_within(form, whole):
+    return [char for char in {*PARTS, *whole} if set(normalize(form, char)) <= set(whole)]
+
+
+def spellings_of(form, whole, chars, begun=""):
+    """Every text of these characters that decomposes into `whole`."""
+    parts = normalize(form, begun)
+    if parts == whole:
+        yield begun
+    elif whole.startswith(parts.rstrip(MARKS)) and Counter(parts) <= Counter(whole):
+        for char in chars:
+            yield from spellings_of(form, whole, chars, begun + char)
+
+
+def is_valid(tokens):
+    return all(kind != "stray" for kind, _ in tokens)
+
+
+def check_token(design, token, kind, reported):
+    if not is_normalized(design.form, token):
+        found = reported.pop(f"{kind} {token} can't be written under {design.form}, which changes it")
+        assert found.first.texts == [token] and not found.chars
+        return
+
+    # "final" has millions of spellings, so one character stands for all that are alike.
+    decomposing = design.form[:-1] + "D"
+    whole = normalize(decomposing, token)
+    groups = defaultdict(set)
+    for char in chars_within(decomposing, whole):
+        groups[char if char in ANY_PART or char in token else (normalize(decomposing, char), design.traits_of(char))].add(char)
+    alike = {min(group): group for group in groups.values()}
+
+    others = set(spellings_of(decomposing, whole, alike)) - {token}
+    valid = {text for text in others if is_valid(design.scan(text))}
+    counted = others if kind == "keyword" else valid
+    if not counted:
+        return
+
+    used = set().union(*(alike[char] for char in set("".join(counted))))
+    chars = {char for char in used if not is_normalized(design.form, char)}
+    joined = "\n".join(counted)
+    chars |= {char for char, parts in IN_PARTS.items() if parts in joined and not is_normalized(design.form, parts)}
+
+    found = reported.pop(f"{kind} {token} has other spellings under {design.form}")
+    assert found.chars == chars, (token, found.chars ^ chars)
+    assert found.second.texts == [token] and is_valid(found.first.tokens) == bool(valid), found
+    assert len(found.first.texts[0]) == min(map(len, valid or others)), found
+    counts[kind] += 1
+
+
+def check(design):
+    findings = parse_findings(run(design, "--all")[1])
+    reported = {unquote_all(found.title): found for found in findings if found.section == "Spellings"}
+    for token, kind in design.listed.items():
+        check_token(design, token, kind, reported)
+    assert not reported, list(reported)
+
+
+counts = Counter()
+check_designs(check, BROAD, range(16))
+check_designs(check, TANGLED, range(44))
+assert min(counts["keyword"], counts["operator"]) > 50, counts
+print(counts.total(), "tokens' spellings checked")
