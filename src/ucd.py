@@ -22,25 +22,30 @@ def version() -> str:
 def category_runs() -> list[CategoryRun]:
     runs, first = [], 0
     for category, chars in itertools.groupby(every_char(), unicodedata.category):
-        end = first + sum(1 for _ in chars)
+        end = first + len(list(chars))
         runs.append(CategoryRun(category, Range(first, end - 1)))
         first = end
     return runs
 
 
+def chars_in(groups: str):
+    ranges = [run.range for run in category_runs() if run.category[0] in groups]
+    return itertools.chain.from_iterable(map(chr, range(each.first, each.last + 1)) for each in ranges)
+
+
 @functools.cache
 def decomposable_chars() -> list[str]:
     # unicodedata.decomposition would miss the Hangul syllables, which decompose by a formula.
-    return [char for char in every_char() if not unicodedata.is_normalized("NFKD", char)]
+    # Group C is most of the code points, and none of those decomposes.
+    return [char for char in chars_in("LMNPSZ") if not unicodedata.is_normalized("NFKD", char)]
 
 
 @functools.cache
 def marks() -> list[tuple[str, int]]:
-    ranges = [run.range for run in category_runs() if run.category.startswith("M")]
-    chars = (chr(code) for each in ranges for code in range(each.first, each.last + 1))
-    return [(char, unicodedata.combining(char)) for char in chars if unicodedata.combining(char)]
+    return [(char, unicodedata.combining(char)) for char in chars_in("M") if unicodedata.combining(char)]
 
 
+@functools.cache
 def ways_to_write(char: str) -> list[str]:
     parts = unicodedata.normalize("NFD", char)
     # A single part is a character in its own right, so it isn't listed under this one.
@@ -49,10 +54,11 @@ def ways_to_write(char: str) -> list[str]:
 
 @functools.cache
 def rewrites(form: Form) -> list[Rewrite]:
+    label = form.name.upper()
     found = []
     for char in decomposable_chars():
         for written in ways_to_write(char):
-            normal = normalize(form, written)
+            normal = unicodedata.normalize(label, written)
             if normal != written:
                 found.append(Rewrite(char, written, normal))
     return found
@@ -88,8 +94,12 @@ def followers(form: Form) -> list[Follower]:
         beginning = unicodedata.normalize(label[:-1] + "D", char)[0]
         for written in ways_to_write(char) if beginning in beginnings else []:
             normal = unicodedata.normalize(label, written)
-            tried = [(base, unicodedata.normalize(label, base + written)) for base in sorted(bases.get(beginning, []))]
-            joins = [(base, joined) for base, joined in tried if joined != base + normal and unicodedata.is_normalized(label, base)]
+            joins = [
+                (base, joined)
+                for base in sorted(bases.get(beginning, []))
+                if (joined := unicodedata.normalize(label, base + written)) != base + normal
+                and unicodedata.is_normalized(label, base)
+            ]
             found.append(Follower(Rewrite(char, written, normal), joins))
     return found
 
