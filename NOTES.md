@@ -7,6 +7,9 @@
   such as Greek ο for Latin o, aren't found, since `unicodedata` has no data on them.
 - Should two words, such as `let` and `x`, count as neighbors that fuse? They do in nearly every
   language, so only neighbors that include an operator are reported.
+- Should normalization be tried on longer sequences? It isn't, so two changes go unreported: marks
+  that trade places later in a token, and a first character that stays a token of its class alone,
+  but no longer starts a later class that overlaps it. That overlap is reported.
 
 ## Rules that must always hold
 1. A table holds exactly the characters that my definitions allow.
@@ -15,6 +18,7 @@
 4. Every example really produces the two readings shown, and they differ.
 5. A reading is what a longest-match scanner would make of the text.
 6. If two of my tokens fuse, and one is an operator, I'm told.
+7. A finding's example shows what its title says, and each character under it has that problem.
 
 ## Other rules
 - The Unicode version is that of the Python that the program was built with. Each report names it.

@@ -57,17 +57,31 @@ For example, the design above gives:
 ## What's proved, and what isn't
 
 Proved:
-- Given the ranges that a class includes and excludes, its table has exactly the included
-  characters that aren't excluded or surrogates. No two of its ranges overlap or touch.
-- The JSON that's made from those tables reads back as the same ranges.
-- At any place in a text, the scanner picks the longest match, and breaks ties as described.
+- If a design is accepted, each class's two tables have exactly the characters that its lines include
+  and don't exclude, apart from surrogates. A character that's named after an `except` is in no table
+  that the line is about, wherever the line stands in its class. This starts from the design's words
+  and the ranges that each one names. A category's are the ones that were loaded for it.
+- No two ranges of a table overlap or touch, and the JSON that's made from the tables reads back as
+  the same ranges.
+- The scanner's tokens are the longest matches, one after another, from the start of a text to its
+  end. Only spaces that no rule takes are left out. A tie goes to the rule that an overlap's example
+  favors, or else to the earlier rule, and a design's listed tokens come before its classes.
 
-Checked for every example as it's made: its two readings differ. It's proved that no example can
-skip that check, and that the one function that makes examples gives the scanner's own readings.
+Checked for every example as it's made, with a proof that no example can skip the check:
+- Its two readings differ. The one function that makes examples is proved to give the scanner's own.
+- A fusion's first reading has just the tokens that its title is made from. It's proved that its
+  second text is those tokens with nothing between them.
 
 Only tested:
-- Reading the design into ranges, Python's answers, the scanner's loop from one token to the next,
-  and printing the report. test/reference.py checks the built program's tables and examples against
-  a separate model in Python.
-- That the searches miss nothing. The one for pairs that fuse is compared with trying every short
-  token, on small designs. NOTES.md says what the searches leave out.
+- Splitting a design into words, the ranges that a word such as `a..z` names, the names of classes,
+  the listed tokens, and that a valid design is accepted.
+- Python's answers, loading the categories from them, the wording of titles, and printing the report.
+- That the searches miss nothing, and that each listed character has its finding's problem. NOTES.md
+  says what the searches leave out. Fusions are compared with trying every short pair and run, on
+  small designs. On drawn designs, these scripts compare the built program with a separate model:
+
+| Script | What it checks |
+|-|-|
+| test/reference.py | The tables, every example, the overlaps, and the pairs that fuse |
+| test/changes.py | Every character's normalization, alone and after the starts of each class |
+| test/spellings.py | Every other spelling of each keyword and operator |

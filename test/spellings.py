@@ -43,7 +43,8 @@ def check_token(design, token, kind, reported):
     whole = normalize(decomposing, token)
     groups = defaultdict(set)
     for char in chars_within(decomposing, whole):
-        groups[char if char in ANY_PART or char in token else (normalize(decomposing, char), design.traits_of(char))].add(char)
+        is_unique = char in ANY_PART or char in token
+        groups[char if is_unique else (normalize(decomposing, char), design.traits_of(char))].add(char)
     alike = {min(group): group for group in groups.values()}
 
     others = set(spellings_of(decomposing, whole, alike)) - {token}
