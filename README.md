@@ -75,7 +75,8 @@ Checked for every example as it's made, with a proof that no example can skip th
 Only tested:
 - Splitting a design into words, the ranges that a word such as `a..z` names, the names of classes,
   the listed tokens, and that a valid design is accepted.
-- Python's answers, loading the categories from them, the wording of titles, and printing the report.
+- Python's answers, loading the categories from them, the wording of titles, handing the tables to
+  the printer, and printing the report.
 - That the searches miss nothing, and that each listed character has its finding's problem. NOTES.md
   says what the searches leave out. Fusions are compared with trying every short pair and run, on
   small designs. On drawn designs, these scripts compare the built program with a separate model:

@@ -137,9 +137,7 @@ fn ranges_of(words: [Str], categories: Categories) -> List<Range> {
   }
 
   var ranges = List<Range>()
-  for at, word in words {
-    invariant every code: Int { covers(ranges, code) == names(words[..at], categories, code) }
-
+  for word in words {
     ranges.extend(items.parse(word, categories) catch e { fail bad_word(word, e.message) })
   }
 

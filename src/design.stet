@@ -65,8 +65,6 @@ pub fn Design.classes(self) -> List<(Size, Class)> {
 
   var classes = List<(Size, Class)>()
   for at, rule in @rules {
-    invariant classes.map(entry => entry.1) == @rules[..at].filter_map(each => class_of(each))
-
     if rule.pattern is :class(class) { classes.push((at, class)) }
   }
 

@@ -65,8 +65,7 @@ pub spec fn has_exact_tables(rules: [Rule], lines: [List<Str>], categories: Cate
 }
 
 // The harm that must never happen: a character that's named after an `except` is in a table that
-// the line is about. This says nothing of what the other lines include, so none of them can undo
-// it.
+// the line is about. This doesn't look at the other lines, so none of them can undo an exclusion.
 pub spec fn has_nothing_excluded(
   rules: [Rule],
   lines: [List<Str>],

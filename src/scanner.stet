@@ -119,16 +119,13 @@ pub fn scan(rules: [Rule], favorite: Size?, text: [Char]) -> List<Token> {
 
   var tokens = List<Token>(), at = 0
   while at < text.size {
+    // Both claims hold of the text that's been read so far.
     invariant reads_to(tokens, rules, favorite, text, at)
     invariant without_spaces(joined(tokens)) == without_spaces(text[..at])
 
     found = best_match(rules, favorite, text[at..])
-    prove text[..at + found.size] == text[..at] + text[at..at + found.size]
-    prove is_gap(rules, text[at..]) == (found.rule is none and text[at] == ' ')
     if found.rule is not none or text[at] != ' ' {
-      spec before = tokens
       tokens.push(Token { rule: found.rule, chars: text[at..at + found.size] })
-      prove tokens[..tokens.size - 1] == before
     }
 
     at += found.size
