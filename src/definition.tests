@@ -75,3 +75,17 @@ test "damaged text is read or refused, and never panics" (position: u8, inserted
   before = sample.first_bytes(position)
   _ = mistake_in(before + inserted + sample[before.size..])
 }
+
+test "a space in quotes isn't taken for two apostrophes" {
+  refusal = "quotes can't hold a space or a tab. Give one by its number, as in U+0020"
+  expect mistake_in("word class n / start Zs Po except ' '") == "2: {refusal}"
+  expect mistake_in("word class n / start ' '..~") == "2: {refusal}"
+  expect mistake_in(each("keywords 'else if'", "operators 'is not in'", "operators ' '"))
+    == "1: {refusal}"
+}
+
+test "apostrophes that enclose nothing are still read" {
+  expect first_class("word class n / start 'A' ' 'B' ''' ' '.'").start == set_of("AB'.")
+  expect design_of("operators ' .' '' '..' '...' 'static").listed().map(each => show.plain(each.1))
+    == ["'", ".'", "''", "..", "...", "'static"]
+}
