@@ -89,3 +89,35 @@ test "apostrophes that enclose nothing are still read" {
   expect design_of("operators ' .' '' '..' '...' 'static").listed().map(each => show.plain(each.1))
     == ["'", ".'", "''", "..", "...", "'static"]
 }
+
+// Each way to use a character in a design.
+fn designs_naming(word: Str) -> List<Text> {
+  lines: List<Text> = [
+    "start {word}",
+    "start {word}..U+10FFFF",
+    "start U+0..{word}",
+    "start U+0..U+10FFFF except {word}",
+    "start U+0..U+10FFFF\nexcept _ {word} _",
+    "start _\noperators {word}",
+  ]
+  lines.map(line => "word class n\n{line}")
+}
+
+const only_by_number = " \t\n\r\u{C}"
+
+test "a character in quotes means what its number does, or is refused if it can't be quoted" {
+  categories = Categories.load()
+
+  // The last of Unicode's white space is U+3000.
+  for code in 0..=0x3000 {
+    char = Char.of(u32(code)) else panic("it's below the surrogates")
+    by_number = designs_naming("U+{show.hex(code)}")
+    for at, quoted in designs_naming("'{char}'") {
+      if only_by_number.contains("{char}") {
+        expect parse(quoted, categories) fails Mistake { .. }
+      } else {
+        expect parse(quoted, categories) == parse(by_number[at], categories)
+      }
+    }
+  }
+}
