@@ -100,6 +100,8 @@ fn Draft.open_class(edit self, line: Int, name: Str, role: Role) {
   @is_class_open = true
 }
 
+const split_quotes = "quotes can't hold a space or a tab. Give one by its number, as in U+0020"
+
 fn Draft.add_members(edit self, words: [Str], categories: Categories) {
   require words.size > 0
   proved require words[0] is "start" | "continue" | "except"
@@ -108,6 +110,7 @@ fn Draft.add_members(edit self, words: [Str], categories: Categories) {
   directive = words[0]
   operands = words[1..]
   if not @is_class_open { fail bad_word(directive, "isn't under a class") }
+  if items.has_split_char(operands) { fail BadLine { message: split_quotes } }
 
   edit class = @classes[@classes.size - 1]
   match directive {
@@ -145,6 +148,8 @@ fn ranges_of(words: [Str], categories: Categories) -> List<Range> {
 }
 
 fn Draft.add_listed(edit self, words: [Str], role: Role) {
+  if items.has_split_spelling(words) { fail BadLine { message: split_quotes } }
+
   @is_class_open = false
   for word in words {
     spelling = items.parse_spelling(word) catch e { fail bad_word(word, e.message) }

@@ -38,6 +38,30 @@ pub fn parse_spelling(word: Str) -> Spelling {
   (if is_quoted { word[1..word.size - 1] } else { word }).char_list()
 }
 
+// A line is split at every space, so ' ' would be read as two apostrophes, even at a range's end.
+pub fn has_split_char(words: [Str]) -> Bool {
+  for at in 1..words.size {
+    opens = words[at - 1] == "'" or words[at - 1].ends_with("..'")
+    if opens and (words[at] == "'" or words[at].starts_with("'..")) { return true }
+  }
+
+  false
+}
+
+// Likewise, 'else if' would be two tokens. A lone apostrophe is a token too, as in `' .'`, so it
+// only pairs with another.
+pub fn has_split_spelling(words: [Str]) -> Bool {
+  halves = words.filter(word => word.count("'") == 1)
+  for at in 1..halves.size {
+    (first, last) = (halves[at - 1], halves[at])
+    if first.starts_with("'") and last.ends_with("'") and (first == "'") == (last == "'") {
+      return true
+    }
+  }
+
+  false
+}
+
 const hex_digits = ascii_set("0123456789ABCDEFabcdef")
 
 // Reads one character, which is bare, in quotes or given by its number, and returns what follows.
