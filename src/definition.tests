@@ -121,3 +121,14 @@ test "a character in quotes means what its number does, or is refused if it can'
     }
   }
 }
+
+test "an unusual line end doesn't hide an exclusion in a comment" {
+  expect mistake_in("word class n / start a..z / # no q\rexcept q")
+    == `3: "\u{000D}" looks like a line end. End lines with LF or CR LF`
+}
+
+test "a no-break space doesn't join two operators, or slip into a table" {
+  problem = "has an unusual space. Use a plain one, or single quotes if it's meant"
+  expect mistake_in("operators -\u{A0}> ->") == `1: "-\u{00A0}>" ` + problem
+  expect mistake_in("word class n / start L \u{A0}") == `2: "\u{00A0}" ` + problem
+}
