@@ -132,3 +132,28 @@ test "a no-break space doesn't join two operators, or slip into a table" {
   expect mistake_in("operators -\u{A0}> ->") == `1: "-\u{00A0}>" ` + problem
   expect mistake_in("word class n / start L \u{A0}") == `2: "\u{00A0}" ` + problem
 }
+
+test "white space of any kind leaves a design's meaning alone, or is refused" {
+  categories = Categories.load()
+  sample = "word class n\nstart a..z _\n# note\nexcept q\nkeywords if 'do'\noperators - >\n"
+  meant = parse(sample, categories)
+  for code in 0..=0x3000 {
+    char = Char.of(u32(code)) else panic("it's below the surrogates")
+    if not char.is_space() { continue }
+
+    // These are the breaks that Unicode's line breaking rules call mandatory.
+    usual: u8 = if code is 0xA..=0xD | 0x85 | 0x2028 | 0x2029 { '\n' } else { ' ' }
+    for at, byte in sample.bytes {
+      if byte != usual { continue }
+
+      for gap in ["{char}", " {char}", "{char} ", " {char} "] {
+        design = parse("{sample[..at]}{gap}{sample[at + 1..]}", categories) catch _ {
+          expect char is not ' ' | '\t' | '\n'
+          continue
+        }
+
+        expect design == meant
+      }
+    }
+  }
+}
