@@ -25,6 +25,8 @@
 - Surrogates (U+D800..U+DFFF) aren't characters, so no table has them, even if a range spans them.
 - An exclusion doesn't affect listed tokens, so `λ` can be left out of names and be a keyword.
 - A `keywords`, `operators` or `normalize` line ends the class above it.
+- A design's lines end with LF or CR LF. Any other line end inside a line is refused, even in a comment,
+  and so is an unusual space, such as U+00A0, that's outside quotes and comments.
 - A class needs a `start` line, but exclusions may leave its table empty.
 - A token can't be listed twice. One of a single character may be listed by number, as `U+2264`.
 - A space that no class takes separates tokens. Tabs and line ends are like any other character.

@@ -32,7 +32,7 @@ otherwise 0. In the JSON, a range is `[first, last]`, with both ends included.
   `word class` for names and numbers, and `operator class` for what's written without spaces.
 - Characters are given by general category (`Lu`, or `L` for all letters), one at a time (`_`, `'#'`,
   `U+03BB`) or by range (`a..z`, `U+0370..U+03FF`). Put a lone capital, or a #, in single quotes.
-  Quotes can't hold a space or a tab, so give one by its number.
+  Quotes can't hold a space, a tab or a line end, so give one by its number.
 - An `except` line takes characters out of both of its class's tables. On a `start` or `continue`
   line, `except` is for that table alone. An exclusion always wins, wherever in the class it is.
 - `keywords` and `operators` list exact tokens. Any kind of line may be repeated.

@@ -40,6 +40,7 @@ pub fn parse(text: Str, categories: Categories) -> Design {
     has_nothing_excluded(result.rules, lines_of(text), categories)
   }
 
+  check_line_ends(text)
   lines = lines_of(text)
   var draft = Draft {}
   for at, words in lines {
@@ -55,6 +56,18 @@ pub fn parse(text: Str, categories: Categories) -> Design {
   }
 
   draft.finish()
+}
+
+// An editor may start a new line at any of these, and then a comment would hide what follows it.
+fn check_line_ends(text: Str) {
+  for at, line in text.lines() {
+    for char in line.trim().chars {
+      if char is '\u{B}'..='\r' | '\u{85}' | '\u{2028}' | '\u{2029}' {
+        message = "{show.quoted([char])} looks like a line end. End lines with LF or CR LF"
+        fail Mistake { line: at + 1, message }
+      }
+    }
+  }
 }
 
 pub fn lines_of(text: Str) -> List<List<Str>> {

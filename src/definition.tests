@@ -103,7 +103,7 @@ fn designs_naming(word: Str) -> List<Text> {
   lines.map(line => "word class n\n{line}")
 }
 
-const only_by_number = " \t\n\r\u{C}"
+const only_by_number = " \t\n\r\u{B}\u{C}\u{85}\u{2028}\u{2029}"
 
 test "a character in quotes means what its number does, or is refused if it can't be quoted" {
   categories = Categories.load()

@@ -9,6 +9,7 @@ pub table BadItem  | message: Str {
   not_one_char     | "isn't one character's number. For the text itself, use single quotes"
   too_high         | "is past U+10FFFF"
   backward         | "ends before it starts"
+  bare_space       | "has an unusual space. Use a plain one, or single quotes if it's meant"
 }
 
 pub fn parse(word: Str, categories: Categories) -> List<Range> {
@@ -35,6 +36,7 @@ pub fn parse_spelling(word: Str) -> Spelling {
   }
 
   is_quoted = word.size > 2 and word.starts_with("'") and word.ends_with("'")
+  if not is_quoted and word.char_list().any(char => char.is_space()) { fail BadItem.bare_space }
   (if is_quoted { word[1..word.size - 1] } else { word }).char_list()
 }
 
@@ -75,6 +77,7 @@ fn leading_code(text: Str) -> (Code, Str) {
 
   match text.char_list() {
     ['\'', char, '\'', ..] => (Int(char), text[char.utf8_size() + 2..])
+    [char, ..] if char.is_space() => fail BadItem.bare_space
     [char, ..] => (Int(char), text[char.utf8_size()..])
     [] => fail BadItem.malformed
   }
