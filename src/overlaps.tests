@@ -25,3 +25,11 @@ test "a class may match a keyword, but not all of an operator" {
   expect overlaps_in("word class n / start L / continue L / keywords if / operators mod x=")
     == [`operator "mod" is also a <n>: "mod" "mod"`]
 }
+
+test "two classes' example isn't a text that a listed token takes from both" {
+  title = "<a> and <b> start with the same characters: "
+  lines = "word class a / start λ μ / operator class b / start λ μ / keywords λ"
+  expect overlaps_in(lines) == [title + `"μ" "μ"`]
+  expect overlaps_in(lines + " μ").is_empty()
+  expect overlaps_in(lines.replace("μ /", "μ / continue x /") + " μ λx") == [title + `"λxx" "λxx"`]
+}
