@@ -1,3 +1,4 @@
+import ./scanner { Token }
 import ./helpers { design_of, outline }
 
 fn overlaps_in(lines: Str) -> List<Text> { outline(find(design_of(lines))) }
@@ -32,4 +33,39 @@ test "two classes' example isn't a text that a listed token takes from both" {
   expect overlaps_in(lines) == [title + `"μ" "μ"`]
   expect overlaps_in(lines + " μ").is_empty()
   expect overlaps_in(lines.replace("μ /", "μ / continue x /") + " μ λx") == [title + `"λxx" "λxx"`]
+}
+
+fn described(design: Design, tokens: [Token]) -> List<(Text?, List<Char>)> {
+  tokens.map(token => (token.rule.map(at => design.rules[at].title()), token.chars))
+}
+
+fn reading_of(design: Design, text: [Char]) -> List<(Text?, List<Char>)> {
+  described(design, scanner.scan(design.rules, none, text))
+}
+
+// This uses no favorite rule. It writes the design in both orders, as its author could.
+test "two classes overlap just where their order matters, and each order gives one reading" {
+  first = "word class p / start {each("a", "a b")} / continue {each("a", "a b", "c")}"
+  second = "word class q / start {each("b", "a b")} / continue {each("a", "b")}"
+  listed = "keywords {each("c", "a", "a b", "b ba bb", "a b aa ab ba bb")}"
+  design = design_of("{first} / {second} / {listed}")
+  swapped = design_of("{second} / {first} / {listed}")
+
+  var starts = List<Char>(), texts: List<List<Char>> = [[]]
+  for _ in 0..3 {
+    texts = texts.flat_map(text => ['a', 'b', 'c'].map(char => text + [char]))
+    for text in texts {
+      reading = reading_of(design, text)
+      if reading.size == 1 and reading != reading_of(swapped, text) { starts.push(text[0]) }
+    }
+  }
+
+  findings = find(design)
+  expect findings.size == min(starts.size, 1)
+  for Finding { characters, example, .. } in findings {
+    text = example.first.probe.chars()
+    expect described(design, example.first.tokens) == reading_of(design, text)
+    expect described(design, example.second.tokens) == reading_of(swapped, text)
+    expect characters == CharSet.of_chars(starts)
+  }
 }
