@@ -31,6 +31,7 @@
 - A token can't be listed twice. One of a single character may be listed by number, as `U+2264`.
 - A space that no class takes separates tokens. Tabs and line ends are like any other character.
 - A class that matches a keyword isn't an overlap. To reserve an operator, list it as a keyword.
+- Two classes don't overlap in a character if all the tokens that they share with it are listed.
 - Characters that change in the same way share a finding. Text that's invalid both before and after
   normalization isn't reported. Text that becomes valid is, after the changes to valid text.
 - Normalization is tried on each character and on its full canonical decomposition, alone and after

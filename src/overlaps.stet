@@ -7,18 +7,27 @@ import ./show
 
 pub fn find(design: Design) -> List<Finding> { between_classes(design) + with_operators(design) }
 
-// A token's first character is a token too, so two classes overlap just when their starts do.
+// A listed token beats both classes, so they overlap only in the texts that aren't listed.
 fn between_classes(design: Design) -> List<Finding> {
   classes = design.classes()
+  listed = design.listed().map(((_, spelling)) => spelling)
+  reserved = CharSet.of_chars(listed.filter_map(text => if text is [only] { only } else { none }))
   var findings = List<Finding>()
   for position, (first_at, first) in classes {
     for (second_at, second) in classes[position + 1..] {
-      characters = first.start.intersection(second.start)
-      char = show.plainest(characters) else continue
+      starts = first.start.intersection(second.start)
+      unlisted = starts.without(reserved)
+      next = show.plainest(first.rest.intersection(second.rest))
+      characters = if next is none { unlisted } else { starts }
+      var text: List<Char> = [show.plainest(unlisted) else show.plainest(characters) else continue]
+      while listed.any(spelling => spelling == text) {
+        text.push(next else panic("a listed start is only kept if it goes on"))
+      }
+
       findings.push(Finding {
         title: "<{first.name}> and <{second.name}> start with the same characters",
         characters,
-        example: tie(design, [char], first_at, second_at),
+        example: tie(design, text, first_at, second_at),
       })
     }
   }

@@ -53,8 +53,9 @@ def check_example(design, found):
 
 def check_overlaps(design, findings):
     expected = []
-    for (first, (first_start, _)), (second, (second_start, _)) in combinations(design.classes.items(), 2):
-        if shared := set(map(chr, first_start & second_start)):
+    for first, second in combinations(design.classes, 2):
+        start, rest = (one & other for one, other in zip(design.classes[first], design.classes[second]))
+        if shared := {char for char in map(chr, start) if rest or char not in design.listed}:
             expected.append((f"{first} and {second} start with the same characters", shared, first, second))
     for text in design.listed:
         kind, *others = design.kinds_of(text)
@@ -64,6 +65,7 @@ def check_overlaps(design, findings):
     overlaps = [found for found in findings if found.section == "Overlaps"]
     for found, (title, chars, first, second) in zip(overlaps, expected, strict=True):
         [text] = found.first.texts
+        assert (text in design.listed) == (first == "operator"), title
         assert (unquote_all(found.title), found.chars) == (title, chars), title
         assert (found.first.tokens, found.second.tokens) == ([(first, text)], [(second, text)]), title
 
