@@ -106,3 +106,28 @@ test "changes to valid text come first" {
   expect findings("operators + ＋", :nfkc)[0].title
     == "NFKC turns operator into a different operator"
 }
+
+test "a character that becomes a token alone can still break a token that it continues" {
+  expect changes("word class type / start A..Z / continue a..z ᴬ", :nfkc, 'ᴬ') == [
+    `NFKC turns <type> into token sequence, after the start of <type>: "Aᴬ" "AA"`,
+    `NFKC turns invalid text into <type>: "ǈ" "Lj"`,
+  ]
+}
+
+test "a mark composes with a later character of a token" {
+  heading = "NFC turns <n> into invalid text, after the start of <n>: "
+  expect changes("word class n / start x / continue â U+0301", :nfc, '\u{301}')
+    == [heading + `"xâ\u{0301}" "xấ"`]
+  expect changes("word class n / start x / continue é U+0323", :nfc, '\u{323}')
+    == [heading + `"xé\u{0323}" "xẹ\u{0301}"`]
+}
+
+test "a change shows only once the token has gone past an earlier class" {
+  starts = "word class unit / start µ μ / word class name / start µ / continue a"
+  expect changes(starts, :nfkc, 'µ')
+    == [`NFKC turns <name> into invalid text, at the start of a longer token: "µa" "μa"`]
+
+  rests = "word class p / start x / continue ℓ l / word class q / start x / continue ℓ 1"
+  expect changes(rests, :nfkc, 'ℓ')
+    == [`NFKC turns <q> into invalid text, after the start of <p>: "xℓ1" "xl1"`]
+}
