@@ -1,3 +1,4 @@
+import random
 import ./helpers { design_of, outline }
 
 fn findings(lines: Str, form: Form) -> List<Finding> {
@@ -130,4 +131,71 @@ test "a change shows only once the token has gone past an earlier class" {
   rests = "word class p / start x / continue ℓ l / word class q / start x / continue ℓ 1"
   expect changes(rests, :nfkc, 'ℓ')
     == [`NFKC turns <q> into invalid text, after the start of <p>: "xℓ1" "xl1"`]
+}
+
+// The characters of each family compose with, turn into or are sorted among each other.
+const families: List<Text> = [
+  "xaâấ\u{301}\u{302}\u{341}",
+  "xeéẹ\u{301}\u{323}ｅ",
+  "xfiíﬁｉ\u{301}",
+  "x\u{1100}\u{1161}\u{11A8}가각ㅏ",
+  "xカガｶ\u{3099}\u{FF9E}1",
+  "x=≠＝⩵\u{338}\u{316}",
+  "xl·ŀℓ1\u{387}",
+]
+
+fn some_of(edit rng: random.Rng, chars: [Char]) -> Text {
+  var words = ""
+  for char in chars {
+    if rng.below(3) > 0 { words.add(" {char}") }
+  }
+
+  if words.is_empty() { " x" } else { words }
+}
+
+// Every text of up to four characters that a class matches.
+fn short_tokens(class: Class, chars: [Char]) -> List<List<Char>> {
+  rest = chars.filter(char => class.rest.has(char))
+  var longest: List<List<Char>> = chars.filter(char => class.start.has(char)).map(char => [char])
+  var tokens = copy longest
+  for _ in 1..4 {
+    longest = longest.flat_map(text => rest.map(char => text + [char]))
+    tokens.extend(longest)
+  }
+
+  tokens
+}
+
+fn rules_of(design: Design, text: [Char]) -> List<Size?> {
+  scanner.scan(design.rules, none, text).map(token => token.rule)
+}
+
+// This knows nothing of which texts the search tries.
+test "every short token that changes has a character listed under a change to valid text" {
+  set_time_limit(120s)
+  var changed = 0
+  for seed in 0..140 {
+    var rng = random.new(u64(seed)), lines = ""
+    chars = families[seed % families.size].char_list()
+    for at in 0..=rng.below(3) {
+      start = some_of(edit rng, chars)
+      lines.add("word class c{at} / start{start} / continue{some_of(edit rng, chars)} / ")
+    }
+
+    design = design_of(lines)
+    form = [Form.nfc, :nfc, :nfkc, :nfkc, :nfd, :nfkd][rng.below(6)]
+    told =
+      find(design, Automaton.of(design), form).filter(each => not each.example.first.is_refused())
+    for token in design.classes().flat_map(((_, class)) => short_tokens(class, chars)) {
+      normal = Ucd.normalize(form, show.plain(token)).char_list()
+      if rules_of(design, token) == rules_of(design, normal) { continue }
+
+      changed += 1
+      if not token.any(char => told.any(found => found.characters.has(char))) {
+        panic("{form.label} changes {show.quoted(token)} unreported in: {lines}")
+      }
+    }
+  }
+
+  expect changed > 10_000
 }
