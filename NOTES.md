@@ -39,7 +39,8 @@
   class that has it, and not if normalization changes it. A class that's left with no start is tried
   with its own, but only on characters whose normal form differs in whether it can continue the class.
 - A character that's reported alone is reported again after a class's start only if it differs that
-  way too, and isn't itself a token of that class, before or after.
+  way too, and isn't itself a token of that class, before or after. But one that's invalid alone, and can
+  continue a class, is always reported again if it changes valid text.
 - A character is listed once for each class and way of writing it. If it changes in several ways, a
   change to valid text is preferred, and then the plainest start.
 - A spelling's finding lists the characters that can stand for a part of the token, even an accent,

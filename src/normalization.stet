@@ -26,12 +26,18 @@ pub fn find(design: Design, automaton: Automaton, form: Form) -> List<Finding> {
       alone = example
     }
 
+    // That a stray becomes valid is no warning that it breaks the tokens that it can continue.
+    may_break_token = alone?.first.is_refused() == true
+      and contexts.any(context => continues(context.class, rewrite.written))
     for edit context in contexts {
-      if not is_worth_trying(context, rewrite, alone) { continue }
+      wants_any = is_worth_trying(context, rewrite, alone)
+      if not wants_any and not (may_break_token and context.has_own_leads) { continue }
 
       lead = context.leads.best(automaton, rewrite, joins) else continue
       written = "{lead}{rewrite.written}"
       example = example_of(design.rules, form, written, Ucd.normalize(form, written))
+      if not wants_any and example.first.is_refused() { continue }
+
       heading =
         "{title(design.rules, form, rewrite, example)}, after the start of <{context.class.name}>"
       add(edit groups, heading, rewrite.char, example)

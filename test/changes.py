@@ -78,6 +78,8 @@ def check(design):
     for char, written, normal, moved in ways_to_write(design.form):
         alone = change(written)
         assert reported.pop((char, char != written, ""), None) == alone, ascii(written)
+        may_break_token = "turns invalid" in (alone or "") and any(
+            rest.issuperset(map(ord, written)) for _, rest in design.classes.values())
         for kind, (start, rest) in design.classes.items():
             title = reported.pop((char, char != written, kind), None)
             if not own_leads[kind]:
@@ -86,7 +88,8 @@ def check(design):
 
             # NOTES.md says when a character that's reported alone is reported again.
             is_token = any(rules_in(text.translate(design.stand_ins)) == [(kind, "")] for text in (written, normal))
-            if alone and (is_token or rest.issuperset(map(ord, written)) == rest.issuperset(map(ord, normal))):
+            is_told = alone and (is_token or rest.issuperset(map(ord, written)) == rest.issuperset(map(ord, normal)))
+            if is_told and not may_break_token:
                 assert not title, ascii(written)
                 continue
 
@@ -95,6 +98,8 @@ def check(design):
                 leads += [*(group & moved), *islice((lead for lead in group if lead not in moved), 1)]
             titles = {change(lead + written) for lead in leads} - {None}
             to_valid_text = {each for each in titles if "turns invalid" not in each}
+            if is_told:
+                titles = to_valid_text
             assert title in (to_valid_text or titles or {None}), (ascii(written), kind, title, titles)
             counts["joined" if moved else "apart"] += bool(title)
 
