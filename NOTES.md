@@ -35,7 +35,8 @@
 - Characters that change in the same way share a finding. Text that's invalid both before and after
   normalization isn't reported. Text that becomes valid is, after the changes to valid text.
 - Normalization is tried on each character and on its full canonical decomposition, alone and after
-  each character that starts a class. Other sequences aren't tried. A start is tried for the first
+  each character that starts a class. Later in a class's token, it's tried after each character that
+  it composes with. A start is tried for the first
   class that has it, and not if normalization changes it. A class that's left with no start is tried
   with its own, but only on characters whose normal form differs in whether it can continue the class.
 - A character that's reported alone is reported again after a class's start only if it differs that

@@ -6,8 +6,9 @@ import ./design { Design, Pattern, Rule }
 import ./scanner { Match }
 
 pub data State {
-  sample: List<Char>,  // A shortest text that leads here.
-  rule: Size?,         // The rule whose token that text is.
+  sample: List<Char>,   // A shortest text that leads here.
+  rule: Size?,          // The rule whose token that text is.
+  classes: List<Size>,  // The rules of all the classes that match it.
   next: Map<Char, Size>,
 }
 
@@ -39,17 +40,26 @@ pub fn Automaton.of(design: Design) -> Automaton {
     }
 
     rule = progress.rules.first_where(at => is_complete(design.rules[at].pattern, progress.size))
-    states.push(State { sample, rule, next })
+    classes = progress.rules.filter(at => design.rules[at].pattern is :class(_))
+    states.push(State { sample, rule, classes, next })
   }
 
   Automaton { alphabet: letters, states }
 }
 
-// Returns none if no token begins with the text, which has to be in the automaton's own alphabet.
+// Returns none if no token begins with the text.
 pub fn Automaton.state_of(self, text: [Char]) -> Size? {
   var state: Size = 0
-  for char in text { state = try @states[state].next.get(char) }
+  for char in text {
+    state = try @states[state].next.get(try @alphabet.stand_in(char))
+  }
+
   state
+}
+
+// The rules of the classes that match the whole text.
+pub fn Automaton.classes_of(self, text: Str) -> List<Size> {
+  if @state_of(text.char_list()) is some(at) { @states[at].classes } else { [] }
 }
 
 // The rules of the tokens that the scanner finds in any text, with none for a stray. Unlike the

@@ -1,4 +1,4 @@
-// Chooses the lead: the character to start a token with, so that a change in the next one shows.
+// Chooses the lead: the text to start a token with, so that a change in the next character shows.
 import ./alphabet
 import ./automaton { Automaton }
 import ./charset { CharSet }
@@ -15,7 +15,9 @@ pub type Leads {
   marks: Map<Char, Int>,
   unstable: CharSet,
   cells: Map<Char, CharSet>,  // The members that have the same shape, by the plainest of them.
-  known: Map<(Shape, Shape), Char?>,
+  // For each set of classes, the plainest stable member that starts just those.
+  starts: List<Char>,
+  known: Map<(Shape, Shape), Text?>,
 }
 
 // `unstable` has the characters that normalization changes. Such a member is tried only if it's the
@@ -29,14 +31,20 @@ pub fn Leads.of(automaton: Automaton, form: Form, members: CharSet, unstable: Ch
 
   changing = members.intersection(unstable)
   dividers = by_class.map((_, chars) => CharSet.of_chars(chars)) + [changing]
-  cells = automaton.alphabet.cells.values()
+  parts = automaton.alphabet.cells.values()
     .flat_map(cell => alphabet.split(cell.intersection(members), dividers))
+  cells = alphabet.by_plainest(parts)
+  starts = cells.keys()
+    .filter(char => not unstable.has(char))
+    .group_by(char => automaton.classes_of("{char}"))
+    .map((_, chars) => chars[0])
   Leads {
     form,
     members,
     marks: Map.of_pairs(marks),
     unstable: changing,
-    cells: alphabet.by_plainest(cells),
+    cells,
+    starts,
     known: Map(),
   }
 }
@@ -58,7 +66,7 @@ pub fn Leads.best(
   automaton: Automaton,
   rewrite: Rewrite,
   joins: [(Char, Text)],
-) -> Char? {
+) -> Text? {
   if not joins.is_empty() { return @search(automaton, rewrite, joins) }
 
   key = (@shape_of(automaton, rewrite.written), @shape_of(automaton, rewrite.normal))
@@ -74,13 +82,22 @@ fn Leads.shape_of(self, automaton: Automaton, text: Str) -> Shape {
   })
 }
 
-fn Leads.search(self, automaton: Automaton, rewrite: Rewrite, joins: [(Char, Text)]) -> Char? {
-  var tries = joins.filter(((lead, _)) => @members.has(lead))
-  composing = CharSet.of_chars(tries.map(((lead, _)) => lead))
+fn Leads.search(self, automaton: Automaton, rewrite: Rewrite, joins: [(Char, Text)]) -> Text? {
+  own_joins = joins.filter(((lead, _)) => @members.has(lead))
+  composing = CharSet.of_chars(own_joins.map(((lead, _)) => lead))
+  var tries = own_joins.map(((lead, normal)) => ("{lead}", normal))
   for plainest, cell in @cells {
     // Composing may hide a change that another lead of the same shape shows.
     other = if composing.has(plainest) { show.plainest(cell.without(composing)) } else { plainest }
-    if other is some(lead) { tries.push((lead, @normal_after(lead, rewrite))) }
+    if other is some(lead) { tries.push(("{lead}", @normal_after(lead, rewrite))) }
+  }
+
+  // What the rewrite composes with may also come later in a token.
+  for start in @starts {
+    for (base, joined) in joins {
+      if automaton.classes_of("{start}{base}{rewrite.written}").is_empty() { continue }
+      tries.push(("{start}{base}", "{start}{joined}"))
+    }
   }
 
   tries
@@ -88,7 +105,7 @@ fn Leads.search(self, automaton: Automaton, rewrite: Rewrite, joins: [(Char, Tex
     .map(((lead, _)) => lead)
     .min_by(lead => {
       is_refused = automaton.rules_in("{lead}{rewrite.written}".char_list()).has(none)
-      (is_refused, show.plainness(lead))
+      (is_refused, lead.char_count(), lead.char_list().map(show.plainness))
     })
 }
 

@@ -5,5 +5,5 @@ test "the answer for a stray isn't reused for a space, though no rule has either
   var leads = Leads.of(automaton, :nfkc, CharSet.of_chars(['x']), CharSet.of([]))
   expect leads.best(automaton, Rewrite { char: '²', written: "²", normal: "2" }, []) is none
   expect leads.best(automaton, Rewrite { char: '\u{A0}', written: "\u{A0}", normal: " " }, [])
-    == 'x'
+    == "x"
 }

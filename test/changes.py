@@ -45,6 +45,9 @@ def check(design):
     def rules_in(text):
         return [(kind, "" if kind in ["stray", *design.classes] else chars) for kind, chars in design.scan(text)]
 
+    def classes_of(text):
+        return [kind for kind in design.kinds_of(text) if kind in design.classes]
+
     def change(written):
         """The title that this text's change should have, or None."""
         return title_for(written.translate(design.stand_ins), normalize(design.form, written).translate(design.stand_ins))
@@ -69,14 +72,14 @@ def check(design):
                 assert reported.setdefault((char, bool(in_parts), context), title) == title, found.title
 
     # A start that normalization leaves alone is tried for the first class that has it.
-    own_leads = {kind: [] for kind in design.classes}
+    own_leads = {kind: {} for kind in design.classes}
     for first, group in design.alike.items():
         kinds = [kind for kind, (start, _) in design.classes.items() if ord(first) in start]
         if kinds and (stable := {char for char in group if is_normalized(design.form, char)}):
-            own_leads[kinds[0]].append(stable)
+            own_leads[kinds[0]][min(stable)] = stable
 
     for char, written, normal, moved in ways_to_write(design.form):
-        alone = change(written)
+        alone, bases = change(written), moved - MARKS
         assert reported.pop((char, char != written, ""), None) == alone, ascii(written)
         may_break_token = "turns invalid" in (alone or "") and any(
             rest.issuperset(map(ord, written)) for _, rest in design.classes.values())
@@ -94,8 +97,10 @@ def check(design):
                 continue
 
             leads = []
-            for group in own_leads[kind]:
+            for first, group in own_leads[kind].items():
                 leads += [*(group & moved), *islice((lead for lead in group if lead not in moved), 1)]
+                # What the character composes with may also come later in a class's token.
+                leads += [first + base for base in bases if classes_of(first + base + written)]
             titles = {change(lead + written) for lead in leads} - {None}
             to_valid_text = {each for each in titles if "turns invalid" not in each}
             if is_told:
