@@ -7,9 +7,9 @@
   such as Greek ο for Latin o, aren't found, since `unicodedata` has no data on them.
 - Should two words, such as `let` and `x`, count as neighbors that fuse? They do in nearly every
   language, so only neighbors that include an operator are reported.
-- Should normalization be tried on longer sequences? It isn't, so two changes go unreported: marks
-  that trade places later in a token, and a first character that stays a token of its class alone,
-  but no longer starts a later class that overlaps it. That overlap is reported.
+- Should normalization be tried across neighboring tokens? It's only tried on the texts below, so if a
+  token can begin with a mark, `<=` and then U+0338 become `<≠` unreported, and so do marks that trade
+  places between two tokens. The alternative is to report every token that begins with a mark.
 
 ## Rules that must always hold
 1. A table holds exactly the characters that my definitions allow.
@@ -19,6 +19,8 @@
 5. A reading is what a longest-match scanner would make of the text.
 6. If two of my tokens fuse, and one is an operator, I'm told.
 7. A finding's example shows what its title says, and each character under it has that problem.
+8. If normalization breaks a token of one of my classes, one of its characters is listed under a
+   change to valid text.
 
 ## Other rules
 - The Unicode version is that of the Python that the program was built with. Each report names it.
@@ -36,9 +38,11 @@
   normalization isn't reported. Text that becomes valid is, after the changes to valid text.
 - Normalization is tried on each character and on its full canonical decomposition, alone and after
   each character that starts a class. Later in a class's token, it's tried after each character that
-  it composes with. A start is tried for the first
-  class that has it, and not if normalization changes it. A class that's left with no start is tried
-  with its own, but only on characters whose normal form differs in whether it can continue the class.
+  it composes with. If a change only shows when the token goes on, one shortest ending is tried, and
+  the change is missed if normalizing that ending undoes it.
+- A start is tried for the first class that has it, and not if normalization changes it. A class that's
+  left with no start is tried with its own, but only on characters whose normal form differs in whether
+  it can continue the class.
 - A character that's reported alone is reported again after a class's start only if it differs that
   way too, and isn't itself a token of that class, before or after. But one that's invalid alone, and can
   continue a class, is always reported again if it changes valid text.

@@ -62,6 +62,34 @@ pub fn Automaton.classes_of(self, text: Str) -> List<Size> {
   if @state_of(text.char_list()) is some(at) { @states[at].classes } else { [] }
 }
 
+// Two texts can be read alike until more is added, if classes overlap or one text ends in a space.
+// Returns a shortest ending that makes the first a token of some class, and doesn't make the second
+// one.
+pub fn Automaton.telling_ending(self, first: Str, second: Str) -> Text? {
+  // The scanner skips a space that begins no token, such as the one that ´ gets under NFKC.
+  unspaced = if @state_of([' ']) is none { second.trim_prefix(" ") } else { second }
+  classes = @classes_of(first)
+  if classes.is_empty() or classes == @classes_of(unspaced) { return none }
+
+  start =
+    (@state_of(first.char_list()) else panic("a class matches it"), @state_of(unspaced.char_list()))
+  var seen = Set<(Size, Size?)>(), pending = Deque<((Size, Size?), Text)>()
+  pending.push_back((start, ""))
+  while pending.pop_front() is some(((at, other), ending)) {
+    state = @states[at]
+    class = state.classes.first() else continue
+    is_alike = other is some(other_at) and @states[other_at].classes.first() == class
+    if state.rule == class and not is_alike and not ending.is_empty() { return ending }
+
+    for char, next in state.next {
+      pair = (next, if other is some(other_at) { @states[other_at].next.get(char) } else { none })
+      if seen.add(pair) { pending.push_back((pair, "{ending}{char}")) }
+    }
+  }
+
+  none
+}
+
 // The rules of the tokens that the scanner finds in any text, with none for a stray. Unlike the
 // scanner, this takes no longer if there are many rules, so a search can sift its tries with it.
 pub fn Automaton.rules_in(self, text: [Char]) -> List<Size?> {

@@ -9,7 +9,12 @@ import ./ucd { Form, Rewrite, Ucd }
 type Shape = List<Traits>
 type Traits { stand_in: Char?, is_space: Bool, combining_class: Int? }
 
+// What to write before and after the character that's being tried.
+pub data Frame { lead: Text, ending: Text = "" }
+
+// A class's own leads are the starts that normalization leaves alone and no earlier class has.
 pub type Leads {
+  pub readonly are_own: Bool,
   form: Form,
   members: CharSet,
   marks: Map<Char, Int>,
@@ -17,12 +22,18 @@ pub type Leads {
   cells: Map<Char, CharSet>,  // The members that have the same shape, by the plainest of them.
   // For each set of classes, the plainest stable member that starts just those.
   starts: List<Char>,
-  known: Map<(Shape, Shape), Text?>,
+  known: Map<(Shape, Shape), Frame?>,
 }
 
 // `unstable` has the characters that normalization changes. Such a member is tried only if it's the
 // plainest of its shape, but trying the others that way is as good as trying them all.
-pub fn Leads.of(automaton: Automaton, form: Form, members: CharSet, unstable: CharSet) -> Leads {
+pub fn Leads.of(
+  automaton: Automaton,
+  form: Form,
+  members: CharSet,
+  unstable: CharSet,
+  are_own: Bool,
+) -> Leads {
   marks = Ucd.marks()
   var by_class = Map<Int, List<Char>>()
   for (mark, class) in marks {
@@ -39,6 +50,7 @@ pub fn Leads.of(automaton: Automaton, form: Form, members: CharSet, unstable: Ch
     .group_by(char => automaton.classes_of("{char}"))
     .map((_, chars) => chars[0])
   Leads {
+    are_own,
     form,
     members,
     marks: Map.of_pairs(marks),
@@ -59,14 +71,14 @@ pub fn is_changed(automaton: Automaton, written: Str, normal: Str) -> Bool {
   before != after and not (before.has(none) and after.has(none))
 }
 
-// Returns the plainest lead that shows a change, and if it can, one that's valid as written.
+// Returns the plainest frame that shows a change, and if it can, one that's valid as written.
 // `joins` has the characters that the rewrite composes with.
 pub fn Leads.best(
   edit self,
   automaton: Automaton,
   rewrite: Rewrite,
   joins: [(Char, Text)],
-) -> Text? {
+) -> Frame? {
   if not joins.is_empty() { return @search(automaton, rewrite, joins) }
 
   key = (@shape_of(automaton, rewrite.written), @shape_of(automaton, rewrite.normal))
@@ -82,7 +94,7 @@ fn Leads.shape_of(self, automaton: Automaton, text: Str) -> Shape {
   })
 }
 
-fn Leads.search(self, automaton: Automaton, rewrite: Rewrite, joins: [(Char, Text)]) -> Text? {
+fn Leads.search(self, automaton: Automaton, rewrite: Rewrite, joins: [(Char, Text)]) -> Frame? {
   own_joins = joins.filter(((lead, _)) => @members.has(lead))
   composing = CharSet.of_chars(own_joins.map(((lead, _)) => lead))
   var tries = own_joins.map(((lead, normal)) => ("{lead}", normal))
@@ -101,12 +113,18 @@ fn Leads.search(self, automaton: Automaton, rewrite: Rewrite, joins: [(Char, Tex
   }
 
   tries
-    .filter(((lead, normal)) => is_changed(automaton, "{lead}{rewrite.written}", normal))
-    .map(((lead, _)) => lead)
-    .min_by(lead => {
-      is_refused = automaton.rules_in("{lead}{rewrite.written}".char_list()).has(none)
-      (is_refused, lead.char_count(), lead.char_list().map(show.plainness))
+    .filter_map(((lead, normal)) => frame_for(automaton, lead, "{lead}{rewrite.written}", normal))
+    .filter(frame => @are_own or (frame.lead + frame.ending).char_count() == 1)
+    .min_by(frame => {
+      lead = frame.lead.char_list()
+      is_refused = automaton.rules_in(lead + rewrite.written.char_list()).has(none)
+      (is_refused, frame.ending.char_count(), lead.size, lead.map(show.plainness))
     })
+}
+
+fn frame_for(automaton: Automaton, lead: Str, written: Str, normal: Str) -> Frame? {
+  if is_changed(automaton, written, normal) { return Frame { lead } }
+  Frame { lead, ending: try automaton.telling_ending(written, normal) }
 }
 
 // For a lead that doesn't compose with the rewrite. Most leave it alone, and need no call to

@@ -11,9 +11,8 @@ import ./ucd { Follower, Form, Rewrite, Ucd }
 // Thousands of characters can change in the same way, so they share a finding.
 type Group { chars: List<Char>, example: Example }
 
-// A class, with the characters that start it, to put in front of the one that's being tried. Its
-// own leads are those that normalization leaves alone and that start no earlier class.
-type Context { rule: Size, class: Class, leads: Leads, has_own_leads: Bool }
+// A class, with the characters that start it, to put in front of the one that's being tried.
+type Context { rule: Size, class: Class, leads: Leads }
 
 pub fn find(design: Design, automaton: Automaton, form: Form) -> List<Finding> {
   rewrites = Ucd.rewrites(form)
@@ -24,6 +23,10 @@ pub fn find(design: Design, automaton: Automaton, form: Form) -> List<Finding> {
       example = example_of(design.rules, form, rewrite.written, rewrite.normal)
       add(edit groups, title(design.rules, form, rewrite, example), rewrite.char, example)
       alone = example
+    } else if automaton.telling_ending(rewrite.written, rewrite.normal) is some(ending)
+        and change_in(design, automaton, form, rewrite.written + ending) is some(example) {
+      heading = "{title(design.rules, form, rewrite, example)}, at the start of a longer token"
+      add(edit groups, heading, rewrite.char, example)
     }
 
     // That a stray becomes valid is no warning that it breaks the tokens that it can continue.
@@ -31,11 +34,11 @@ pub fn find(design: Design, automaton: Automaton, form: Form) -> List<Finding> {
       and contexts.any(context => continues(context.class, rewrite.written))
     for edit context in contexts {
       wants_any = is_worth_trying(context, rewrite, alone)
-      if not wants_any and not (may_break_token and context.has_own_leads) { continue }
+      if not wants_any and not (may_break_token and context.leads.are_own) { continue }
 
-      lead = context.leads.best(automaton, rewrite, joins) else continue
-      written = "{lead}{rewrite.written}"
-      example = example_of(design.rules, form, written, Ucd.normalize(form, written))
+      frame = context.leads.best(automaton, rewrite, joins) else continue
+      written = "{frame.lead}{rewrite.written}{frame.ending}"
+      example = change_in(design, automaton, form, written) else continue
       if not wants_any and example.first.is_refused() { continue }
 
       heading =
@@ -61,6 +64,13 @@ fn texts_to_try(form: Form, rewrites: [Rewrite]) -> List<Follower> {
   texts.values().sorted_by(each => each.rewrite.char)
 }
 
+// An ending is chosen as if normalization left it alone. It may not, and that can undo the change.
+fn change_in(design: Design, automaton: Automaton, form: Form, written: Str) -> Example? {
+  normal = Ucd.normalize(form, written)
+  if not is_changed(automaton, written, normal) { return none }
+  example_of(design.rules, form, written, normal)
+}
+
 // For two texts that are known to be read differently.
 pub fn example_of(rules: [Rule], form: Form, written: Str, normal: Str) -> Example {
   Example.of(
@@ -73,7 +83,7 @@ pub fn example_of(rules: [Rule], form: Form, written: Str, normal: Str) -> Examp
 // A character that's reported alone is reported again only if normalization changes whether it can
 // continue the class. The same goes for a class whose leads might be the cause of the change.
 fn is_worth_trying(context: Context, rewrite: Rewrite, alone: Example?) -> Bool {
-  if alone is none and context.has_own_leads { return true }
+  if alone is none and context.leads.are_own { return true }
   if alone is some(example) and enters_or_leaves(example, context.rule) { return false }
   continues(context.class, rewrite.written) != continues(context.class, rewrite.normal)
 }
@@ -100,8 +110,7 @@ fn contexts_of(
     contexts.push(Context {
       rule,
       class,
-      leads: Leads.of(automaton, form, members, unstable),
-      has_own_leads: not own.is_empty(),
+      leads: Leads.of(automaton, form, members, unstable, are_own: not own.is_empty()),
     })
 
     taken.extend(class.start.ranges)

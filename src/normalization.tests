@@ -133,6 +133,18 @@ test "a change shows only once the token has gone past an earlier class" {
     == [`NFKC turns <q> into invalid text, after the start of <p>: "xℓ1" "xl1"`]
 }
 
+test "a character that becomes a space splits a token, though it does no harm at the end" {
+  expect changes("word class n / start 1 / continue 0 U+202F", :nfkc, '\u{202F}')
+    .has(`NFKC turns <n> into invalid text, after the start of <n>: "1\u{202F}0" "1 0"`)
+}
+
+test "a start that becomes a space and a mark is judged by the mark" {
+  lines = "word class n / start ´ U+0301 / continue ²"
+  expect changes(lines, :nfkc, '´').all(line => line.starts_with("NFKC turns invalid text"))
+  expect changes(lines + " / word class m / start ´ / continue a", :nfkc, '´')[0]
+    == `NFKC turns <m> into invalid text, at the start of a longer token: "´a" " \u{0301}a"`
+}
+
 // The characters of each family compose with, turn into or are sorted among each other.
 const families: List<Text> = [
   "xaâấ\u{301}\u{302}\u{341}",
@@ -142,12 +154,13 @@ const families: List<Text> = [
   "xカガｶ\u{3099}\u{FF9E}1",
   "x=≠＝⩵\u{338}\u{316}",
   "xl·ŀℓ1\u{387}",
+  "x1\u{A0}\u{2000}\u{2002}´\u{301}",
 ]
 
 fn some_of(edit rng: random.Rng, chars: [Char]) -> Text {
   var words = ""
   for char in chars {
-    if rng.below(3) > 0 { words.add(" {char}") }
+    if rng.below(3) > 0 { words.add(" '{char}'") }
   }
 
   if words.is_empty() { " x" } else { words }
@@ -174,7 +187,7 @@ fn rules_of(design: Design, text: [Char]) -> List<Size?> {
 test "every short token that changes has a character listed under a change to valid text" {
   set_time_limit(120s)
   var changed = 0
-  for seed in 0..140 {
+  for seed in 0..160 {
     var rng = random.new(u64(seed)), lines = ""
     chars = families[seed % families.size].char_list()
     for at in 0..=rng.below(3) {

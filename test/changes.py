@@ -1,14 +1,15 @@
 #!/usr/bin/env python3
 """Checks that the normalization findings of drawn designs list just the characters that they should.
 
-Every way to write a character is tried alone and after every character that starts a class.
+Every way to write a character is tried alone and after every character that starts a class, and in
+the longer tokens where it can change in another way.
 """
 import functools
 from collections import Counter
-from itertools import islice
+from itertools import islice, product
 from unicodedata import combining, is_normalized, normalize
 
-from model import BROAD, TANGLED, check_designs
+from model import BROAD, CROWDED, TANGLED, check_designs
 from program import parse_findings, run
 
 EVERY_CHAR = [chr(code) for code in range(0x110000)]
@@ -16,6 +17,7 @@ DECOMPOSABLE = {char for char in EVERY_CHAR if not is_normalized("NFKD", char)}
 MARKS = set(filter(combining, EVERY_CHAR))
 PARTS = {char: normalize("NFD", char) for char in DECOMPOSABLE}
 LATER_PARTS = MARKS.union(*(parts[1:] for parts in PARTS.values()))
+UNSETTLED = DECOMPOSABLE | LATER_PARTS
 
 
 @functools.cache
@@ -45,8 +47,27 @@ def check(design):
     def rules_in(text):
         return [(kind, "" if kind in ["stray", *design.classes] else chars) for kind, chars in design.scan(text)]
 
+    @functools.cache
     def classes_of(text):
         return [kind for kind in design.kinds_of(text) if kind in design.classes]
+
+    # An ending may need a character to get past each of the two other classes.
+    lasts = {next((char for char in sorted(group) if char not in UNSETTLED), first) for first, group in design.alike.items()}
+    endings = ["".join(chars) for size in (1, 2) for chars in product(lasts, repeat=size)]
+
+    @functools.cache
+    def telling_endings(written, normal):
+        normal = normal if design.kinds_of(" ") else normal.lstrip(" ")
+        if classes_of(written) == classes_of(normal):
+            return []
+        return [end for end in endings if classes_of(written + end)[:1] not in ([], classes_of(normal + end)[:1])]
+
+    def changes(written):
+        """The title of this text's change, or else those of the longer tokens that it changes."""
+        texts = [text.translate(design.stand_ins) for text in (written, normalize(design.form, written))]
+        if title := title_for(*texts):
+            return {title}
+        return {change(written + ending) for ending in telling_endings(*texts)} - {None}
 
     def change(written):
         """The title that this text's change should have, or None."""
@@ -66,6 +87,8 @@ def check(design):
     for found in parse_findings(run(design, "--all")[1]):
         if found.section == "Normalization":
             title, _, context = found.title.partition(", after the start of ")
+            title, longer, _ = title.partition(", at the start of a longer token")
+            context = "longer" if longer else context
             title, in_parts, _ = title.partition(", when a character is written in parts")
             assert change(found.first.texts[0]) == title, found.title
             for char in found.chars:
@@ -78,9 +101,13 @@ def check(design):
         if kinds and (stable := {char for char in group if is_normalized(design.form, char)}):
             own_leads[kinds[0]][min(stable)] = stable
 
+    later_bases = {chr(code) for _, rest in design.classes.values() for code in rest} - MARKS
     for char, written, normal, moved in ways_to_write(design.form):
-        alone, bases = change(written), moved - MARKS
+        alone, bases = change(written), moved & later_bases
         assert reported.pop((char, char != written, ""), None) == alone, ascii(written)
+        titles = set() if alone else changes(written)
+        assert reported.pop((char, char != written, "longer"), None) in (titles or {None}), ascii(written)
+        counts["longer"] += bool(titles)
         may_break_token = "turns invalid" in (alone or "") and any(
             rest.issuperset(map(ord, written)) for _, rest in design.classes.values())
         for kind, (start, rest) in design.classes.items():
@@ -101,7 +128,7 @@ def check(design):
                 leads += [*(group & moved), *islice((lead for lead in group if lead not in moved), 1)]
                 # What the character composes with may also come later in a class's token.
                 leads += [first + base for base in bases if classes_of(first + base + written)]
-            titles = {change(lead + written) for lead in leads} - {None}
+            titles = {each for lead in leads for each in changes(lead + written)}
             to_valid_text = {each for each in titles if "turns invalid" not in each}
             if is_told:
                 titles = to_valid_text
@@ -114,5 +141,6 @@ def check(design):
 counts = Counter()
 check_designs(check, BROAD, range(8))
 check_designs(check, TANGLED, range(16))
-assert min(counts["joined"], counts["apart"]) > 200, counts
+check_designs(check, CROWDED, [4, 6, 7, 11])  # Only an ending shows some of their changes.
+assert min(counts["joined"], counts["apart"]) > 200 and counts["longer"], counts
 print(counts.total(), "changes inside a token checked")

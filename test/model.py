@@ -26,6 +26,9 @@ TANGLED = Words(
     "= == === < <= <=> ≠ ≠= =\u0338 ≮ . .. ... · 1. U+0316".split(),
 )
 
+# Fewer sets, so that classes often share a start that normalization changes.
+CROWDED = TANGLED._replace(items="a..z i..ｉ é..ｆ ℓ..ｉ ℓ ﬁ ｉ l 1 U+0301 ŀ ·".split())
+
 
 def code_of(word):
     return int(word[2:], 16) if word.startswith("U+") else ord(word)
