@@ -38,8 +38,7 @@
   normalization isn't reported. Text that becomes valid is, after the changes to valid text.
 - Normalization is tried on each character and on its full canonical decomposition, alone and after
   each character that starts a class. Later in a class's token, it's tried after each character that
-  it composes with. If a change only shows when the token goes on, one shortest ending is tried, and
-  the change is missed if normalizing that ending undoes it.
+  it composes with. If a change only shows when the token goes on, a few short endings are tried.
 - A start is tried for the first class that has it, and not if normalization changes it. A class that's
   left with no start is tried with its own, but only on characters whose normal form differs in whether
   it can continue the class.

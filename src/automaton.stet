@@ -50,11 +50,12 @@ pub fn Automaton.of(design: Design) -> Automaton {
 // Returns none if no token begins with the text.
 pub fn Automaton.state_of(self, text: [Char]) -> Size? {
   var state: Size = 0
-  for char in text {
-    state = try @states[state].next.get(try @alphabet.stand_in(char))
-  }
-
+  for char in text { state = try @after(state, char) }
   state
+}
+
+fn Automaton.after(self, state: Size?, char: Char) -> Size? {
+  try @states[try state].next.get(try @alphabet.stand_in(char))
 }
 
 // The rules of the classes that match the whole text.
@@ -63,31 +64,32 @@ pub fn Automaton.classes_of(self, text: Str) -> List<Size> {
 }
 
 // Two texts can be read alike until more is added, if classes overlap or one text ends in a space.
-// Returns a shortest ending that makes the first a token of some class, and doesn't make the second
-// one.
-pub fn Automaton.telling_ending(self, first: Str, second: Str) -> Text? {
+// Returns short endings, made of `chars`, that make the first a token of some class, and don't make
+// the second one.
+pub fn Automaton.telling_endings(self, first: Str, second: Str, chars: [Char]) -> List<Text> {
   // The scanner skips a space that begins no token, such as the one that ´ gets under NFKC.
   unspaced = if @state_of([' ']) is none { second.trim_prefix(" ") } else { second }
   classes = @classes_of(first)
-  if classes.is_empty() or classes == @classes_of(unspaced) { return none }
+  if classes.is_empty() or classes == @classes_of(unspaced) { return [] }
 
-  start =
-    (@state_of(first.char_list()) else panic("a class matches it"), @state_of(unspaced.char_list()))
-  var seen = Set<(Size, Size?)>(), pending = Deque<((Size, Size?), Text)>()
-  pending.push_back((start, ""))
-  while pending.pop_front() is some(((at, other), ending)) {
-    state = @states[at]
-    class = state.classes.first() else continue
-    is_alike = other is some(other_at) and @states[other_at].classes.first() == class
-    if state.rule == class and not is_alike and not ending.is_empty() { return ending }
-
-    for char, next in state.next {
-      pair = (next, if other is some(other_at) { @states[other_at].next.get(char) } else { none })
-      if seen.add(pair) { pending.push_back((pair, "{ending}{char}")) }
+  start = @state_of(first.char_list()) else panic("a class matches it")
+  var endings = List<Text>(), seen = Set<(Size, Size?)>(), pending = Deque<(Size, Size?, Text)>()
+  pending.push_back((start, @state_of(unspaced.char_list()), ""))
+  while pending.pop_front() is some((at, other, ending)) {
+    for char in chars {
+      next = @after(at, char) else continue
+      class = @states[next].classes.first() else continue
+      other_next = @after(other, char)
+      is_alike = other_next is some(state) and @states[state].classes.first() == class
+      if @states[next].rule == class and not is_alike {
+        endings.push("{ending}{char}")
+      } else if seen.add((next, other_next)) {
+        pending.push_back((next, other_next, "{ending}{char}"))
+      }
     }
   }
 
-  none
+  endings
 }
 
 // The rules of the tokens that the scanner finds in any text, with none for a stray. Unlike the
@@ -106,8 +108,7 @@ pub fn Automaton.rules_in(self, text: [Char]) -> List<Size?> {
 fn Automaton.longest_match(self, text: [Char]) -> Match {
   var best = Match { rule: none, size: 1 }, state: Size = 0
   for at, char in text {
-    stand_in = @alphabet.stand_in(char) else break
-    state = @states[state].next.get(stand_in) else break
+    state = @after(state, char) else break
     if @states[state].rule is some(rule) { best = Match { rule, size: at + 1 } }
   }
 

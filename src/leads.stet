@@ -9,8 +9,8 @@ import ./ucd { Form, Rewrite, Ucd }
 type Shape = List<Traits>
 type Traits { stand_in: Char?, is_space: Bool, combining_class: Int? }
 
-// What to write before and after the character that's being tried.
-pub data Frame { lead: Text, ending: Text = "" }
+// What to write before the character that's being tried, and what to try after it, in order.
+pub data Frame { lead: Text, endings: List<Text> = [""] }
 
 // A class's own leads are the starts that normalization leaves alone and no earlier class has.
 pub type Leads {
@@ -22,6 +22,7 @@ pub type Leads {
   cells: Map<Char, CharSet>,  // The members that have the same shape, by the plainest of them.
   // For each set of classes, the plainest stable member that starts just those.
   starts: List<Char>,
+  ending_chars: List<Char>,
   known: Map<(Shape, Shape), Frame?>,
 }
 
@@ -32,6 +33,7 @@ pub fn Leads.of(
   form: Form,
   members: CharSet,
   unstable: CharSet,
+  ending_chars: [Char],
   are_own: Bool,
 ) -> Leads {
   marks = Ucd.marks()
@@ -57,6 +59,7 @@ pub fn Leads.of(
     unstable: changing,
     cells,
     starts,
+    ending_chars,
     known: Map(),
   }
 }
@@ -113,18 +116,19 @@ fn Leads.search(self, automaton: Automaton, rewrite: Rewrite, joins: [(Char, Tex
   }
 
   tries
-    .filter_map(((lead, normal)) => frame_for(automaton, lead, "{lead}{rewrite.written}", normal))
-    .filter(frame => @are_own or (frame.lead + frame.ending).char_count() == 1)
+    .filter_map(((lead, normal)) => @frame_for(automaton, lead, "{lead}{rewrite.written}", normal))
+    .filter(frame => @are_own or (frame.lead + frame.endings[0]).char_count() == 1)
     .min_by(frame => {
       lead = frame.lead.char_list()
       is_refused = automaton.rules_in(lead + rewrite.written.char_list()).has(none)
-      (is_refused, frame.ending.char_count(), lead.size, lead.map(show.plainness))
+      (is_refused, frame.endings[0].char_count(), lead.size, lead.map(show.plainness))
     })
 }
 
-fn frame_for(automaton: Automaton, lead: Str, written: Str, normal: Str) -> Frame? {
+fn Leads.frame_for(self, automaton: Automaton, lead: Str, written: Str, normal: Str) -> Frame? {
   if is_changed(automaton, written, normal) { return Frame { lead } }
-  Frame { lead, ending: try automaton.telling_ending(written, normal) }
+  endings = automaton.telling_endings(written, normal, @ending_chars)
+  if endings.is_empty() { none } else { Frame { lead, endings } }
 }
 
 // For a lead that doesn't compose with the rewrite. Most leave it alone, and need no call to

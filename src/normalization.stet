@@ -1,4 +1,5 @@
 // Finds characters that change class under normalization, alone or inside a token.
+import ./alphabet
 import ./automaton { Automaton }
 import ./charset { CharSet, Range }
 import ./design { Class, Design, Rule }
@@ -16,17 +17,22 @@ type Context { rule: Size, class: Class, leads: Leads }
 
 pub fn find(design: Design, automaton: Automaton, form: Form) -> List<Finding> {
   rewrites = Ucd.rewrites(form)
-  var contexts = contexts_of(design, automaton, form, rewrites), groups = Map<Text, Group>()
-  for Follower { rewrite, joins } in texts_to_try(form, rewrites) {
+  texts = texts_to_try(form, rewrites)
+  ending_chars = ending_chars_of(design, texts)
+  var contexts = contexts_of(design, automaton, form, rewrites, ending_chars)
+  var groups = Map<Text, Group>()
+  for Follower { rewrite, joins } in texts {
     var alone: Example? = none
     if is_changed(automaton, rewrite.written, rewrite.normal) {
       example = example_of(design.rules, form, rewrite.written, rewrite.normal)
       add(edit groups, title(design.rules, form, rewrite, example), rewrite.char, example)
       alone = example
-    } else if automaton.telling_ending(rewrite.written, rewrite.normal) is some(ending)
-        and change_in(design, automaton, form, rewrite.written + ending) is some(example) {
-      heading = "{title(design.rules, form, rewrite, example)}, at the start of a longer token"
-      add(edit groups, heading, rewrite.char, example)
+    } else {
+      endings = automaton.telling_endings(rewrite.written, rewrite.normal, ending_chars)
+      if first_change(design, automaton, form, rewrite.written, endings) is some(example) {
+        heading = "{title(design.rules, form, rewrite, example)}, at the start of a longer token"
+        add(edit groups, heading, rewrite.char, example)
+      }
     }
 
     // That a stray becomes valid is no warning that it breaks the tokens that it can continue.
@@ -37,8 +43,8 @@ pub fn find(design: Design, automaton: Automaton, form: Form) -> List<Finding> {
       if not wants_any and not (may_break_token and context.leads.are_own) { continue }
 
       frame = context.leads.best(automaton, rewrite, joins) else continue
-      written = "{frame.lead}{rewrite.written}{frame.ending}"
-      example = change_in(design, automaton, form, written) else continue
+      begun = frame.lead + rewrite.written
+      example = first_change(design, automaton, form, begun, frame.endings) else continue
       if not wants_any and example.first.is_refused() { continue }
 
       heading =
@@ -64,11 +70,36 @@ fn texts_to_try(form: Form, rewrites: [Rewrite]) -> List<Follower> {
   texts.values().sorted_by(each => each.rewrite.char)
 }
 
-// An ending is chosen as if normalization left it alone. It may not, and that can undo the change.
-fn change_in(design: Design, automaton: Automaton, form: Form, written: Str) -> Example? {
-  normal = Ucd.normalize(form, written)
-  if not is_changed(automaton, written, normal) { return none }
-  example_of(design.rules, form, written, normal)
+// Characters for each way to continue the classes. The unsettled ones come last: those that change
+// alone, and those that can join or pass a neighbor.
+fn ending_chars_of(design: Design, texts: [Follower]) -> List<Char> {
+  singles = texts.map(each => each.rewrite).filter(each => each.is_one_char())
+  unsettled = CharSet.of_chars(singles.map(each => each.char))
+  unstable =
+    CharSet.of_chars(singles.filter(each => each.written != each.normal).map(each => each.char))
+  rests = design.classes().map(((_, class)) => class.rest)
+  parts =
+    alphabet.split(CharSet.of(rests.flat_map(rest => rest.ranges)), rests + [unsettled, unstable])
+  alphabet.by_plainest(parts).keys().sorted_by(char => unsettled.has(char))
+}
+
+// An ending is normalized too, and that can undo the change, so each is tried in turn.
+fn first_change(
+  design: Design,
+  automaton: Automaton,
+  form: Form,
+  begun: Str,
+  endings: [Text],
+) -> Example? {
+  for ending in endings {
+    written = "{begun}{ending}"
+    normal = Ucd.normalize(form, written)
+    if is_changed(automaton, written, normal) {
+      return example_of(design.rules, form, written, normal)
+    }
+  }
+
+  none
 }
 
 // For two texts that are known to be read differently.
@@ -100,6 +131,7 @@ fn contexts_of(
   automaton: Automaton,
   form: Form,
   rewrites: [Rewrite],
+  ending_chars: [Char],
 ) -> List<Context> {
   unstable =
     CharSet.of_chars(rewrites.filter(each => each.is_one_char()).map(rewrite => rewrite.char))
@@ -110,7 +142,14 @@ fn contexts_of(
     contexts.push(Context {
       rule,
       class,
-      leads: Leads.of(automaton, form, members, unstable, are_own: not own.is_empty()),
+      leads: Leads.of(
+        automaton,
+        form,
+        members,
+        unstable,
+        ending_chars,
+        are_own: not own.is_empty(),
+      ),
     })
 
     taken.extend(class.start.ranges)

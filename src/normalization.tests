@@ -145,6 +145,16 @@ test "a start that becomes a space and a mark is judged by the mark" {
     == `NFKC turns <m> into invalid text, at the start of a longer token: "´a" " \u{0301}a"`
 }
 
+test "an ending that undoes a change doesn't hide it" {
+  jamo = "word class p / start U+1100 가 / continue U+1161"
+    + " / word class q / start U+1100 각 / continue U+1161 U+11A8 ㅏ"
+  expect changes(jamo, :nfc, '\u{1161}').any(line => line.ends_with(`"가ㅏ"`))
+  expect changes("word class n / start x / continue U+A0 U+200D", :nfkc, '\u{A0}')
+    .any(line => line.ends_with(`"x \u{200D}"`))
+  expect changes("word class n / start x / continue U+A0 U+0314", :nfkc, '\u{A0}')
+    .any(line => line.ends_with(`"x \u{0314}"`))
+}
+
 // The characters of each family compose with, turn into or are sorted among each other.
 const families: List<Text> = [
   "xaâấ\u{301}\u{302}\u{341}",
