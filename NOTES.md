@@ -6,10 +6,16 @@
 - Is an "alternative spelling" only one that normalizes to the keyword? It is here. Look-alikes,
   such as Greek ο for Latin o, aren't found, since `unicodedata` has no data on them.
 - Should two words, such as `let` and `x`, count as neighbors that fuse? They do in nearly every
-  language, so only neighbors that include an operator are reported.
+  language, so only neighbors that include an operator are reported. That leaves out keyword `λ` and
+  `x` fusing into a name. The alternative is to report a keyword that fuses with a name too.
 - Should normalization be tried across neighboring tokens? It's only tried on the texts below, so if a
   token can begin with a mark, `<=` and then U+0338 become `<≠` unreported, and so do marks that trade
   places between two tokens. The alternative is to report every token that begins with a mark.
+- Should a stack of five or more marks be tried in every order? A mark is moved ahead of at most three,
+  so an operator's spelling is missed if it's only valid with the fifth mark first. Without that limit,
+  each further mark would double the time.
+- Should `operators Sm except +` be refused? It lists three tokens, as written, since `except` is a
+  keyword in many languages. The alternative is to ask for quotes around it and around a category.
 
 ## Rules that must always hold
 1. A table holds exactly the characters that my definitions allow.

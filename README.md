@@ -9,8 +9,8 @@
     tmp/tokencheck --tables examples/greek.tokens   # only the tables, as JSON
 
 Keep the folder tokencheck.foreign beside the program. With no file, it reads standard input. It
-exits with 1 if it reports a problem, 2 if the design can't be read, 3 if output was lost, and
-otherwise 0. In the JSON, a range is `[first, last]`, with both ends included.
+exits with 1 if it reports a problem, 2 if the design can't be read, 3 if output was lost (141 for a
+closed pipe), and otherwise 0. In the JSON, a range is `[first, last]`, with both ends included.
 
 ## Writing a design
 
@@ -43,7 +43,7 @@ character that begins no token is a *stray*, and makes the text invalid.
 
 ## What it finds
 
-- **Overlaps:** two classes that start with the same character, or an operator that a class matches.
+- **Overlaps:** two classes that match the same text, or an operator that a class matches.
 - **Normalization:** characters that change class, alone, inside a token or when written in parts.
 - **Spellings:** other texts that normalize to a keyword or an operator.
 - **Fusions:** neighbors that are misread without a space, where at least one is an operator.
@@ -69,7 +69,8 @@ Proved:
   favors, or else to the earlier rule, and a design's listed tokens come before its classes.
 
 Checked for every example as it's made, with a proof that no example can skip the check:
-- Its two readings differ. The one function that makes examples is proved to give the scanner's own.
+- Its two readings differ, in their rules or their characters. A reading of one text is proved to be
+  the scanner's own.
 - A fusion's first reading has just the tokens that its title is made from. It's proved that its
   second text is those tokens with nothing between them.
 
@@ -78,12 +79,15 @@ Only tested:
   the listed tokens, and that a valid design is accepted.
 - Python's answers, loading the categories from them, the wording of titles, handing the tables to
   the printer, and printing the report.
+- That an "each alone" reading is the scanner's, that an example's second text is the normal form of
+  its first, and that two classes' overlap shows the readings of their two orders.
 - That the searches miss nothing, and that each listed character has its finding's problem. NOTES.md
-  says what the searches leave out. Fusions are compared with trying every short pair and run, on
-  small designs. On drawn designs, these scripts compare the built program with a separate model:
+  says what the searches leave out. On small designs, fusions are compared with trying every short
+  pair and run, and normalization with trying every short token. On drawn designs, these scripts
+  compare the built program with a separate model:
 
 | Script | What it checks |
 |-|-|
 | test/reference.py | The tables, every example, the overlaps, and the pairs that fuse |
-| test/changes.py | Every character's normalization, alone and after the starts of each class |
+| test/changes.py | Every character's normalization, alone and inside the tokens of each class |
 | test/spellings.py | Every other spelling of each keyword and operator |
