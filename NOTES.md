@@ -26,7 +26,7 @@
 6. If two of my tokens fuse, and one is an operator, I'm told.
 7. A finding's example shows what its title says, and each character under it has that problem.
 8. If normalization breaks a token of one of my classes, one of its characters is listed under a
-   change to valid text.
+   change to valid text. A token that becomes a listed one is told of as a spelling.
 
 ## Other rules
 - The Unicode version is that of the Python that the program was built with. Each report names it.
