@@ -71,6 +71,33 @@ test "two words aren't reported" {
   expect fusions_in("word class name / start L / continue L / keywords if").is_empty()
 }
 
+test "each keyword of one character has a finding for each word class, after the others" {
+  number = "word class number / start 0..9 / continue 0..9"
+  name = "word class name / start a..z λ μ / continue a..z λ μ 0..9"
+  expect fusions_in("keywords μ in λ / operators - > -> / {number} / {name}") == [
+    `operator "-" then operator ">" can fuse: "- >" "->"`,
+    `keyword "μ" then <number> can fuse: "μ 0" "μ0"`,
+    `keyword "μ" then <name> can fuse: "μ a" "μa"`,
+    `keyword "λ" then <number> can fuse: "λ 0" "λ0"`,
+    `keyword "λ" then <name> can fuse: "λ a" "λa"`,
+  ]
+}
+
+test "a keyword of one character is still just a keyword in a fusion with an operator" {
+  words = "word class name / start a..z / word class pair / start x / continue y"
+  operators = "operators . / operator class math / start ∘"
+  expect fusions_in("keywords λ λ∘ λxy λa. / {words} / {operators}") == [
+    `a keyword then <math> can fuse: "λ ∘" "λ∘"`,
+    `a keyword then <name> then operator "." can fuse: "λ a ." "λa."`,
+    `keyword "λ" then <pair> can fuse: "λ xy" "λxy"`,
+  ]
+}
+
+test "one character is one code point" {
+  expect fusions_in("keywords e\u{301} 𝛌 / word class name / start L / continue L Mn")
+    == [`keyword "𝛌" then <name> can fuse: "𝛌 a" "𝛌a"`]
+}
+
 test "tokens are shown alone if a rule would take the space between them" {
   expect fusions_in("operators - / word class name / start a..z / continue a..z U+0020 -")
     == [`<name> then operator "-" can fuse: "a","-" "a-"`]

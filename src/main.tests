@@ -67,6 +67,50 @@ test "tokens that a space doesn't separate are printed one by one" with scenario
   })
 }
 
+test "a keyword of one character that fuses with a name is a problem" with scenarios {
+  input = "normalize NFC\nword class name\nstart a..z λ μ\ncontinue a..z λ μ\nkeywords let λ"
+  stdout = """
+    1 problem, by Unicode {Ucd.version()} under NFC
+
+    == Fusions ==
+
+    keyword "λ" then <name> can fuse
+      apart     "λ a"  reads as  keyword "λ", <name> "a"
+      together  "λa"   reads as  <name> "λa"
+      U+03BB is GREEK SMALL LETTER LAMDA
+
+    <name> start: 28 characters in 2 ranges
+      0061..007A 03BB..03BC
+
+    <name> continue: 28 characters in 2 ranges
+      0061..007A 03BB..03BC
+
+    """
+
+  with_tool(() => {
+    expect run_command("", input: input) == CommandResult { exit_code: 1, stdout }
+  })
+}
+
+test "a keyword that starts no name is safe before one" with scenarios {
+  input =
+    "normalize NFC\nword class name\nstart a..z λ μ except λ\ncontinue a..z λ μ\nkeywords let λ"
+  stdout = """
+    0 problems, by Unicode {Ucd.version()} under NFC
+
+    <name> start: 27 characters in 2 ranges
+      0061..007A 03BC
+
+    <name> continue: 28 characters in 2 ranges
+      0061..007A 03BB..03BC
+
+    """
+
+  with_tool(() => {
+    expect run_command("", input: input) == CommandResult { stdout }
+  })
+}
+
 test "--all lists the characters that a long list leaves out" with scenarios {
   input = "word class a\nstart a c e g i k m\nword class b\nstart a..z\nnormalize NFC"
   listed = "  7 characters: 0061 0063 0065 0067 0069 006B"
