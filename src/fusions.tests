@@ -172,6 +172,20 @@ fn names_for(rules: [Rule], left: Token, right: Token) -> List<Text> {
   [name_of(rule)]
 }
 
+fn has_operator(rules: [Rule], run: [Token]) -> Bool {
+  run.any(token => rule_of(rules, token).role == :operator)
+}
+
+// Whether people would write these neighbors with no space, as they do `x+1` and `λx`.
+fn is_written_together(rules: [Rule], run: [Token]) -> Bool {
+  if has_operator(rules, run) { return true }
+
+  run is [left, right]
+    and rule_of(rules, left).kind() == "keyword"
+    and left.chars.size == 1
+    and rule_of(rules, right).pattern is :class(_)
+}
+
 test "every pair that fuses is found, and every one that's found fuses" (sketches: Sketches) {
   set_time_limit(120s)
   design = design_from(sketches)
@@ -188,7 +202,7 @@ test "every pair that fuses is found, and every one that's found fuses" (sketche
   tokens = short_tokens(rules)
   for left in tokens {
     for right in tokens {
-      if rule_of(rules, left).role == :word and rule_of(rules, right).role == :word { continue }
+      if not is_written_together(rules, [left, right]) { continue }
 
       if scanner.scan(rules, none, left.chars + right.chars) != [left, right] {
         right_name = name_of(rule_of(rules, right))
@@ -220,9 +234,9 @@ fn is_misread(rules: [Rule], run: [Token]) -> Bool {
   scanner.scan(rules, none, run.flat_map(token => token.chars)) != run
 }
 
-// Whether the run has an operator and is misread, though no shorter part of it is.
+// Whether the run is written together and is misread, though no shorter part of it is.
 fn is_worth_telling(rules: [Rule], run: [Token]) -> Bool {
-  run.any(token => rule_of(rules, token).role == :operator)
+  is_written_together(rules, run)
     and is_misread(rules, run)
     and not is_misread(rules, run[1..])
     and not is_misread(rules, run[..run.size - 1])
@@ -268,4 +282,31 @@ test "the longer runs that are found are those that trying every short run finds
   }
 
   expect sizes.count(size => size == 3) > 200 and sizes.count(size => size == 4) > 20
+}
+
+test "the words that fuse come last, in the order of their rules, each with a shortest example" {
+  set_time_limit(120s)
+  var total = 0
+  for seed in 0..400 {
+    design = design_with_long_tokens(u64(seed))
+    rules = design.rules
+    var expected = short_misread_runs(rules)
+      .filter(run => is_written_together(rules, run) and not has_operator(rules, run))
+      .sorted_by(run => (run.map(token => token.rule else panic("a stray")), size_of(run)))
+    expected.dedup_by(run => run.map(token => token.rule))
+
+    all = findings(design)
+    words = all[all.count(found => has_operator(rules, found.example.first.tokens))..]
+    expect words.size == expected.size
+    for at, pair in expected {
+      titles = pair.map(token => rule_of(rules, token).title())
+      expect words[at].title == "{titles[0]} then {titles[1]} can fuse"
+      expect size_of(words[at].example.first.tokens) == size_of(pair)
+      expect words[at].characters.is_empty()
+    }
+
+    total += words.size
+  }
+
+  expect total > 50
 }

@@ -27,7 +27,15 @@ def check_tables(design, report):
             assert parse_ranges(printed[1] if printed else "") == ranges
 
 
-def fusion_title(tokens):
+def is_short_keyword_then_word(design, tokens):
+    (kind, text), (next_kind, _), *others = tokens
+    is_word_class = next_kind in design.classes and design.roles[next_kind] == "word"
+    return kind == "keyword" and len(text) == 1 and is_word_class and not others
+
+
+def fusion_title(design, tokens):
+    if is_short_keyword_then_word(design, tokens):
+        return f"keyword {tokens[0][1]} then {tokens[1][0]} can fuse"
     names = [{"keyword": "a keyword", "operator": f"operator {text}"}.get(kind, kind) for kind, text in tokens]
     return " then ".join(names) + " can fuse"
 
@@ -46,7 +54,7 @@ def check_example(design, found):
         spaced = " ".join(texts)
         assert first[:2] == (("apart", [spaced]) if design.scan(spaced) == first.tokens else ("each alone", texts))
         assert second.texts == ["".join(texts)], found
-        assert unquote_all(found.title) == fusion_title(first.tokens), found
+        assert unquote_all(found.title) == fusion_title(design, first.tokens), found
     else:
         assert [unicodedata.normalize(design.form, text) for text in first.texts] == second.texts, found
 
@@ -87,7 +95,8 @@ def check_pairs(design, findings):
     reported = {unquote_all(found.title): found.chars for found in findings if found.section == "Fusions"}
     swallowed = {title: set() for title in reported}
     for left, right in product(sample_tokens(design), repeat=2):
-        if design.roles[left[0]] == design.roles[right[0]] == "word":
+        are_words = design.roles[left[0]] == design.roles[right[0]] == "word"
+        if are_words and not is_short_keyword_then_word(design, [left, right]):
             continue
         if design.scan(left[1] + right[1]) == [left, right]:
             continue
@@ -95,9 +104,9 @@ def check_pairs(design, findings):
         # A class that runs on from a listed operator stands for it.
         longer = design.kinds_of(left[1] + right[1][0])[:1] if left[0] == "operator" else []
         lefts = [left] + [(kind, "") for kind in longer if kind in design.classes]
-        assert any(fusion_title([each, right]) in reported for each in lefts), (left, right)
+        assert any(fusion_title(design, [each, right]) in reported for each in lefts), (left, right)
         if left[0] in design.classes and right[0] in design.classes:
-            swallowed[fusion_title([left, right])] |= design.alike[right[1][0]]
+            swallowed[fusion_title(design, [left, right])] |= design.alike[right[1][0]]
 
     for title, chars in reported.items():
         assert chars == swallowed[title], title
