@@ -5,9 +5,6 @@
   names none is checked under both NFC and NFKC.
 - Is an "alternative spelling" only one that normalizes to the keyword? It is here. Look-alikes,
   such as Greek ο for Latin o, aren't found, since `unicodedata` has no data on them.
-- Should two words, such as `let` and `x`, count as neighbors that fuse? They do in nearly every
-  language, so only neighbors that include an operator are reported. That leaves out keyword `λ` and
-  `x` fusing into a name. The alternative is to report a keyword that fuses with a name too.
 - Should normalization be tried across neighboring tokens? It's only tried on the texts below, so if a
   token can begin with a mark, `<=` and then U+0338 become `<≠` unreported, and so do marks that trade
   places between two tokens. The alternative is to report every token that begins with a mark.
@@ -23,7 +20,8 @@
 3. A character that I excluded is never in the table, whatever else I wrote, in whatever order.
 4. Every example really produces the two readings shown, and they differ.
 5. A reading is what a longest-match scanner would make of the text.
-6. If two of my tokens fuse, and one is an operator, I'm told.
+6. If two of my tokens fuse, and one is an operator, I'm told. So I am if a keyword of one character
+   fuses with the class's token after it.
 7. A finding's example shows what its title says, and each character under it has that problem.
 8. If normalization breaks a token of one of my classes, one of its characters is listed under a
    change to valid text. A token that becomes a listed one is told of as a spelling.
@@ -56,8 +54,10 @@
 - A spelling's finding lists the characters that can stand for a part of the token, even an accent,
   or that can be written in parts. An operator's other spellings count only if the scanner accepts
   them as written. Marks are tried in every order in which none is moved ahead of more than three.
-- There's one fusion finding for each two rules. All keywords count as one rule, and a class that
-  swallows a neighbor stands for the listed operators that it matches.
+- There's one fusion finding for each two rules. Beside an operator, all keywords count as one rule,
+  and a class that swallows a neighbor stands for the listed operators that it matches.
+- A keyword of one code point has a finding of its own for each word class that fuses after it. These
+  come after the other fusions, in the order of the keywords, and then that of the classes.
 - Two classes' fusion lists the characters that can begin the second token of a pair that fuses.
 - If a rule would take a space between a fusion's tokens, they're shown "each alone", not "apart".
 - Three or more tokens are reported if they fuse and no shorter part of the run does, as `. . .`.

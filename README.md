@@ -46,7 +46,8 @@ character that begins no token is a *stray*, and makes the text invalid.
 - **Overlaps:** two classes that match the same text, or an operator that a class matches.
 - **Normalization:** characters that change class, alone, inside a token or when written in parts.
 - **Spellings:** other texts that normalize to a keyword or an operator.
-- **Fusions:** neighbors that are misread without a space, where at least one is an operator.
+- **Fusions:** neighbors that are misread without a space, where at least one is an operator, or
+  where a keyword of one character (one code point) comes before a word class's token, as in `λx`.
 
 For example, the design above gives:
 

@@ -8,7 +8,8 @@ import ./scanner { Token }
 pub fn find(design: Design, automaton: Automaton) -> List<Finding> {
   claim every found in result { shows_its_title(design.rules, found) }
 
-  runs = pairs(design, automaton) + longer_runs(design, automaton).map(tokens => Run { tokens })
+  var runs = pairs(design, automaton) + longer_runs(design, automaton).map(tokens => Run { tokens })
+  runs.sort_by(run => are_all_words(design.rules, run.tokens))  // Those with an operator go first.
   runs.map(run => finding_for(design.rules, run.tokens, automaton.alphabet.members(run.swallowed)))
 }
 
@@ -50,7 +51,9 @@ fn pairs(design: Design, automaton: Automaton) -> List<Run> {
           Token { rule: ending.rule, chars: overrun.chars + ending.chars },
         ]
 
-        key = (group_of(design.rules, left), group_of(design.rules, ending.rule))
+        // Before a word, each keyword has a finding of its own.
+        first = if are_all_words(design.rules, pair) { left } else { group_of(design.rules, left) }
+        key = (first, group_of(design.rules, ending.rule))
         edit best = shortest.get_or_insert_by(key, () => Run { tokens: pair })
         if size_of(pair) < size_of(best.tokens) { best.tokens = pair }
         if is_class(design.rules[left]) and is_class(design.rules[ending.rule]) {
@@ -64,7 +67,8 @@ fn pairs(design: Design, automaton: Automaton) -> List<Run> {
 }
 
 fn is_reported(left: Rule, right: Rule, fused: Rule) -> Bool {
-  if are_words(left, right) { return false }
+  // People put a space between two words, but not after a keyword of one character, as in λx.
+  if are_words(left, right) { return left.pattern is :listed([_]) and is_class(right) }
 
   // If a class swallows what follows an operator, the operator is one of that class's tokens. The
   // class's own finding stands for all such operators, or there'd be one for every two of them.
@@ -75,6 +79,10 @@ fn is_reported(left: Rule, right: Rule, fused: Rule) -> Bool {
 fn is_class(rule: Rule) -> Bool { rule.pattern is :class(_) }
 
 fn are_words(left: Rule, right: Rule) -> Bool { left.role == :word and right.role == :word }
+
+fn are_all_words(rules: [Rule], tokens: [Token]) -> Bool {
+  tokens.all(token => token.rule is some(at) and rules[at].role == :word)
+}
 
 fn size_of(tokens: [Token]) -> Int { tokens.sum(token => token.chars.size) }
 
@@ -136,7 +144,7 @@ fn longer_runs(design: Design, automaton: Automaton) -> List<List<Token>> {
     }
   }
 
-  runs.into_list().filter(run => rules_of(design.rules, run).any(rule => rule.role == :operator))
+  runs.into_list().filter(run => not are_all_words(design.rules, run))
 }
 
 // The runs whose last token begins with `tail` and whose others spell `head`. Leaves out those that
@@ -179,8 +187,9 @@ fn separated(rules: [Rule], tokens: [Token]) -> Probe {
 }
 
 fn title_of(rules: [Rule], tokens: [Token]) -> Text {
-  titles =
-    rules_of(rules, tokens).map(rule => if is_keyword(rule) { "a keyword" } else { rule.title() })
+  groups_keywords = not are_all_words(rules, tokens)
+  titles = rules_of(rules, tokens)
+    .map(rule => if groups_keywords and is_keyword(rule) { "a keyword" } else { rule.title() })
   "{titles.join(" then ")} can fuse"
 }
 

@@ -67,8 +67,10 @@ test "a class stands for the listed operators that it matches" {
     == [`<run> then operator "*" can fuse`, `<run> then <run> can fuse`]
 }
 
-test "two words aren't reported" {
+test "two words aren't reported, unless a keyword of one character comes before a class" {
   expect fusions_in("word class name / start L / continue L / keywords if").is_empty()
+  expect fusions_in("word class name / start L / continue L / keywords if λ")
+    == [`keyword "λ" then <name> can fuse: "λ a" "λa"`]
 }
 
 test "each keyword of one character has a finding for each word class, after the others" {
@@ -287,7 +289,7 @@ test "the longer runs that are found are those that trying every short run finds
 test "the words that fuse come last, in the order of their rules, each with a shortest example" {
   set_time_limit(120s)
   var total = 0
-  for seed in 0..400 {
+  for seed in 0..800 {
     design = design_with_long_tokens(u64(seed))
     rules = design.rules
     var expected = short_misread_runs(rules)
