@@ -141,6 +141,29 @@ test "a design that can't be read ends with 2" with scenarios {
   })
 }
 
+const advice = "Use a class for a set of characters, or single quotes for the text itself"
+
+test "a category or a range among listed tokens is refused" with scenarios {
+  options = each("", "--tables")
+  name = "word class name\nstart a..z λ μ\ncontinue a..z λ μ"
+  with_tool(() => {
+    expect run_command(options, input: "normalize NFC\noperators Sm except +")
+      == refusal(`line 2: "Sm" is a general category. ` + advice)
+    expect run_command(options, input: "normalize NFC\n{name}\noperators + ←..↔")
+      == refusal(`line 5: "←..↔" is a range. ` + advice)
+    expect run_command(options, input: "normalize NFC\nkeywords let 'a'..'f'")
+      == refusal(`line 2: "'a'..'f'" is a range. ` + advice)
+  })
+}
+
+test "a category can be a keyword, and a category or a range can be in quotes" with scenarios {
+  input = "normalize NFC\nkeywords No Z\noperators 'Sm' '<..>' ^..^ except"
+  stdout = "0 problems, by Unicode {Ucd.version()} under NFC\n"
+  with_tool(() => {
+    expect run_command("", input: input) == CommandResult { stdout }
+  })
+}
+
 test "a reader that goes away ends the tool with 141" with scenarios {
   with_tool(() => {
     process = start_command("clean")
