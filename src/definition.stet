@@ -40,6 +40,10 @@ pub fn parse(text: Str, categories: Categories) -> Design {
     has_nothing_excluded(result.rules, lines_of(text), categories)
   }
 
+  claim if succeeds {
+    every words in lines_of(text) { not meaning.lists_a_set(words, categories) }
+  }
+
   check_line_ends(text)
   lines = lines_of(text)
   var draft = Draft {}

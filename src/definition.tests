@@ -157,3 +157,65 @@ test "white space of any kind leaves a design's meaning alone, or is refused" {
     }
   }
 }
+
+fn listed_by(line: Str, categories: Categories) -> List<Text> {
+  parse(line, categories).listed().map(((_, spelling)) => show.plain(spelling))
+}
+
+test "words that only look like sets are listed as they are" {
+  directive = each("keywords", "operators")
+  words = ".... ^..^ >..< ..= a..zz except A Lx sm"
+  expect listed_by("{directive} {words}", Categories.load()).join(" ") == words
+}
+
+const category_names = """
+  L Lu Ll Lt Lm Lo M Mn Mc Me N Nd Nl No P Pc Pd Ps Pe Pi Pf Po S Sm Sc Sk So Z Zs Zl Zp
+  C Cc Cf Cs Co Cn
+  """
+
+test "every category can be a keyword, but is only an operator in quotes" {
+  categories = Categories.load()
+  for name in category_names.words() {
+    expect parse("operators + {name} -", categories) fails Mistake { line: some(1), .. }
+    expect listed_by("operators '{name}'", categories) == [name]
+    expect listed_by("keywords {name}", categories) == [name]
+  }
+}
+
+// Every word of up to four of the pieces that ranges are made of.
+fn range_like_words() -> List<Text> {
+  pieces: List<Text> = ["'", ".", "..", "!", "←", "'a'", "U+3E"]
+  var words = pieces
+  for _ in 0..3 {
+    words = pieces + words.flat_map(word => pieces.map(piece => word + piece))
+  }
+
+  words
+}
+
+test "a listed word needs quotes just if a start line takes it for several characters" {
+  categories = Categories.load()
+  directive = each("keywords", "operators")
+  var refused = 0
+  for word in range_like_words() {
+    count = parse("word class n\nstart {word}", categories).classes()[0].1.start.count() catch _ {
+      0
+    }
+
+    if count > 1 {
+      outcome = listed_by("{directive} + {word}", categories).join(" ") catch e { e.message }
+      expect outcome.starts_with("\"{word}\" is a range. Use a class")
+      expect listed_by("{directive} '{word}'", categories) == [word]
+      refused += 1
+    } else if word == "U+3E" {
+      expect listed_by("{directive} {word}", categories) == [">"]
+    } else if word.starts_with("U+") {
+      expect parse("{directive} {word}", categories) fails Mistake { .. }
+    } else {
+      expect listed_by("{directive} {word}", categories) is [text]
+        and (word == text or word == "'{text}'")
+    }
+  }
+
+  expect refused > 20
+}
