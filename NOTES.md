@@ -11,8 +11,6 @@
 - Should a stack of five or more marks be tried in every order? A mark is moved ahead of at most three,
   so an operator's spelling is missed if it's only valid with the fifth mark first. Without that limit,
   each further mark would double the time.
-- Should `operators Sm except +` be refused? It lists three tokens, as written, since `except` is a
-  keyword in many languages. The alternative is to ask for quotes around it and around a category.
 
 ## Rules that must always hold
 1. A table holds exactly the characters that my definitions allow.
@@ -25,6 +23,8 @@
 7. A finding's example shows what its title says, and each character under it has that problem.
 8. If normalization breaks a token of one of my classes, one of its characters is listed under a
    change to valid text. A token that becomes a listed one is told of as a spelling.
+9. A range of several characters, or a category among my operators, is never taken for a token unless I
+   put the whole of it in quotes.
 
 ## Other rules
 - The Unicode version is that of the Python that the program was built with. Each report names it.
@@ -35,6 +35,8 @@
   and so is an unusual space, such as U+00A0, that's outside quotes and comments.
 - A class needs a `start` line, but exclusions may leave its table empty.
 - A token can't be listed twice. One of a single character may be listed by number, as `U+2264`.
+- A listed word that's both a range and in quotes, such as `'a'..'f'`, is refused as a range. One more
+  pair of quotes lists it.
 - A space that no class takes separates tokens. Tabs and line ends are like any other character.
 - A class that matches a keyword isn't an overlap. To reserve an operator, list it as a keyword.
 - Two classes don't overlap in a character if all the tokens that they share with it are listed.

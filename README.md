@@ -35,7 +35,10 @@ closed pipe), and otherwise 0. In the JSON, a range is `[first, last]`, with bot
   Quotes can't hold a space, a tab or a line end, so give one by its number.
 - An `except` line takes characters out of both of its class's tables. On a `start` or `continue`
   line, `except` is for that table alone. An exclusion always wins, wherever in the class it is.
-- `keywords` and `operators` list exact tokens. Any kind of line may be repeated.
+- `keywords` and `operators` list exact tokens. Both refuse a range of several characters (`←..↔`),
+  and `operators` refuses a category (`Sm`). Use a class for a set of characters, or single quotes
+  for the text itself (`'<..>'`, `'Sm'`). On these lines, `except` is a token like any other.
+- Any kind of line may be repeated.
 - `normalize` takes any of NFC, NFD, NFKC and NFKD. The default is to check NFC and NFKC.
 
 The scanner takes the longest match. In a tie, a listed token wins, and then the earlier class. A

@@ -48,6 +48,7 @@ pub fn parse(text: Str, categories: Categories) -> Design {
   lines = lines_of(text)
   var draft = Draft {}
   for at, words in lines {
+    invariant every done in lines[..at] { not meaning.lists_a_set(done, categories) }
     invariant draft.classes.size == lines[..at].count(opens_class)
     invariant every class in 0..draft.classes.size {
       has_gathered(draft.classes[class].start, lines, at, class, "start", categories)
@@ -80,6 +81,7 @@ pub fn lines_of(text: Str) -> List<List<Str>> {
 
 fn Draft.add_line(edit self, line: Int, words: [Str], categories: Categories) {
   claim if succeeds { has_read_line(old @classes, @classes, words, categories) }
+  claim if succeeds { not meaning.lists_a_set(words, categories) }
 
   directive = words.first() else return
   if directive.starts_with("#") { return }
@@ -94,8 +96,8 @@ fn Draft.add_line(edit self, line: Int, words: [Str], categories: Categories) {
     ["word", "class", name] => @open_class(line, name, :word)
     ["operator", "class", name] => @open_class(line, name, :operator)
     ["start" | "continue" | "except", _, ..] => @add_members(words, categories)
-    ["keywords", _, ..] => @add_listed(operands, :word)
-    ["operators", _, ..] => @add_listed(operands, :operator)
+    ["keywords", _, ..] => @add_listed(operands, :word, categories)
+    ["operators", _, ..] => @add_listed(operands, :operator, categories)
     ["normalize", _, ..] => @add_forms(operands)
     ["word" | "operator", ..] => fail BadLine { message: "expected `{directive} class NAME`" }
     ["start" | "continue" | "except" | "keywords" | "operators" | "normalize"] =>
@@ -164,11 +166,20 @@ fn ranges_of(words: [Str], categories: Categories) -> List<Range> {
   ranges
 }
 
-fn Draft.add_listed(edit self, words: [Str], role: Role) {
+const class_or_quotes = "Use a class for a set of characters, or single quotes for the text itself"
+
+fn Draft.add_listed(edit self, words: [Str], role: Role, categories: Categories) {
   if items.has_split_spelling(words) { fail BadLine { message: split_quotes } }
 
   @is_class_open = false
   for word in words {
+    if items.is_wide_range(word) { fail bad_word(word, "is a range. {class_or_quotes}") }
+
+    // No and S are likely keywords, so only an operator can't have a category's name.
+    if role == :operator and categories.get(word) is not none {
+      fail bad_word(word, "is a general category. {class_or_quotes}")
+    }
+
     spelling = items.parse_spelling(word) catch e { fail bad_word(word, e.message) }
     if @listed.has(spelling) { fail bad_word(word, "is already listed") }
     @listed[spelling] = role

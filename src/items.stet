@@ -17,14 +17,24 @@ pub fn parse(word: Str, categories: Categories) -> List<Range> {
 
   if categories.get(word) is some(members) { return members.ranges }
   if word.char_list() is ['A'..='Z'] | ['A'..='Z', 'a'..='z'] { fail BadItem.unknown_category }
+  [parse_range(word)]
+}
 
+// Whether the word is a range of several characters. ^..^ has just one, and >..< isn't a range.
+pub fn is_wide_range(word: Str) -> Bool {
+  range = parse_range(word) catch _ { return false }
+  range.first < range.last
+}
+
+// Reads one character, or two with .. between them.
+fn parse_range(word: Str) -> Range {
   (first, after_first) = leading_code(word)
-  if after_first.is_empty() { return [Range { first, last: first }] }
+  if after_first.is_empty() { return Range { first, last: first } }
 
   (last, after_last) = leading_code(after_first.strip_prefix("..") else fail BadItem.malformed)
   if not after_last.is_empty() { fail BadItem.malformed }
   if last < first { fail BadItem.backward }
-  [Range { first, last }]
+  Range { first, last }
 }
 
 // A keyword or an operator is bare, in quotes, or the number of its one character.

@@ -92,14 +92,16 @@ spec fn follows_except(words: [Str], categories: Categories, code: Int) -> Bool 
   }
 }
 
-// Whether a line lists, as one token, a word that a `start` line would take for a set of characters.
-// A category's name, such as No, is a likely keyword, so it only counts among operators.
+// Whether a line lists, as one token, a word that a `start` line would take for a set of
+// characters. A category's name, such as No, is a likely keyword, so it only counts among
+// operators.
 pub spec fn lists_a_set(words: [Str], categories: Categories) -> Bool {
   words is ["keywords" | "operators", ..] and any word in words[1..] {
     if categories.get(word) is not none {
       words[0] == "operators"
     } else {
-      items.parse(word, categories) returns ranges and any range in ranges { range.first < range.last }
+      items.parse(word, categories) returns ranges
+        and any range in ranges { range.first < range.last }
     }
   }
 }
