@@ -1,16 +1,7 @@
 # Notes
 
 ## Open questions
-- SPEC.md doesn't say which normal form the language uses. A design names its own, and one that
-  names none is checked under both NFC and NFKC.
-- Is an "alternative spelling" only one that normalizes to the keyword? It is here. Look-alikes,
-  such as Greek ο for Latin o, aren't found, since `unicodedata` has no data on them.
-- Should normalization be tried across neighboring tokens? It's only tried on the texts below, so if a
-  token can begin with a mark, `<=` and then U+0338 become `<≠` unreported, and so do marks that trade
-  places between two tokens. The alternative is to report every token that begins with a mark.
-- Should a stack of five or more marks be tried in every order? A mark is moved ahead of at most three,
-  so an operator's spelling is missed if it's only valid with the fifth mark first. Without that limit,
-  each further mark would double the time.
+None.
 
 ## Rules that must always hold
 1. A table holds exactly the characters that my definitions allow.
@@ -18,8 +9,8 @@
 3. A character that I excluded is never in the table, whatever else I wrote, in whatever order.
 4. Every example really produces the two readings shown, and they differ.
 5. A reading is what a longest-match scanner would make of the text.
-6. If two of my tokens fuse, and one is an operator, I'm told. So I am if a keyword of one character
-   fuses with the class's token after it.
+6. If two of my tokens fuse, and one is an operator, I'm told. I'm also told if a keyword of one
+   character fuses with the class's token after it.
 7. A finding's example shows what its title says, and each character under it has that problem.
 8. If normalization breaks a token of one of my classes, one of its characters is listed under a
    change to valid text. A token that becomes a listed one is told of as a spelling.

@@ -59,6 +59,19 @@ For example, the design above gives:
       together  "a·"   reads as  <name> "a·"
       U+00B7 is MIDDLE DOT
 
+## What "0 problems" leaves out
+
+- **Most neighboring words.** A word is a keyword or a word class's token. Words alone are only
+  reported where a keyword of one character fuses with the class's token after it. So these aren't:
+  a longer keyword then a word (`let` `x`), a class's token then a word (`x` `λ`, `x` `1`), two
+  keywords (`λ` `in`), and three or more words that only fuse all together.
+- **Look-alikes,** such as Greek ο for Latin o, aren't found.
+- **Normalization across neighboring tokens** isn't tried, beyond a character that follows a class's
+  start. If a token can begin with a mark, `<=` then U+0338 can become `<≠` unreported, and marks can
+  trade places between two tokens.
+- **A mark is moved ahead of three others at most.** So an operator's other spelling is missed if
+  it's only valid with its fifth mark written first.
+
 ## What's proved, and what isn't
 
 Proved:
@@ -66,6 +79,8 @@ Proved:
   and don't exclude, apart from surrogates. A character that's named after an `except` is in no table
   that the line is about, wherever the line stands in its class. This starts from the design's words
   and the ranges that each one names. A category's are the ones that were loaded for it.
+- If a design is accepted, no word on a `keywords` or `operators` line is one that a `start` line
+  reads as a range of several characters, and none on an `operators` line names a loaded category.
 - No two ranges of a table overlap or touch, and the JSON that's made from the tables reads back as
   the same ranges.
 - The scanner's tokens are the longest matches, one after another, from the start of a text to its
@@ -80,13 +95,13 @@ Checked for every example as it's made, with a proof that no example can skip th
 
 Only tested:
 - Splitting a design into words, the ranges that a word such as `a..z` names, the names of classes,
-  the listed tokens, and that a valid design is accepted.
-- Python's answers, loading the categories from them, the wording of titles, handing the tables to
-  the printer, and printing the report.
+  the text that each listed word stands for, and that a valid design is accepted.
+- Python's answers, loading the categories from them, the wording of titles, the order of findings,
+  handing the tables to the printer, and printing the report.
 - That an "each alone" reading is the scanner's, that an example's second text is the normal form of
   its first, and that two classes' overlap shows the readings of their two orders.
 - That the searches miss nothing, and that each listed character has its finding's problem. NOTES.md
-  says what the searches leave out. On small designs, fusions are compared with trying every short
+  says just what the searches try. On small designs, fusions are compared with trying every short
   pair and run, and normalization with trying every short token. On drawn designs, these scripts
   compare the built program with a separate model:
 
