@@ -1,7 +1,12 @@
 # Notes
 
 ## Open questions
-None.
+1. Should a spelling's example always use one of its listed characters? Today, a keyword with two marks
+   can be shown with the marks swapped, which takes none of them. Rule 12 would change that example,
+   but a design without accept lines has to get the same report as before. So it stays, until one of
+   that finding's characters is accepted.
+2. Should `accept TITLE except ∞`, with no `for`, be refused, or hold ∞ back? For now those words are
+   part of the title, so the line does nothing and is listed as unused. `for except ∞` holds it back.
 
 ## Rules that must always hold
 1. A table holds exactly the characters that my definitions allow.
@@ -16,12 +21,19 @@ None.
    change to valid text. A token that becomes a listed one is told of as a spelling.
 9. A range of several characters, or a category among my operators, is never taken for a token unless I
    put the whole of it in quotes.
+10. Nothing that I haven't accepted is ever hidden: each finding, and each character under it, is either
+    accepted by my lines or still reported. A character after an `except` is never accepted under that
+    line's title.
+11. Once I append what `--accept` prints, the design has 0 problems, apart from characters that I held
+    back, and no new unused line.
+12. A finding's example is for a character that's still listed, if it lists any (but see question 1).
+13. Accepting changes no other finding and no table.
 
 ## Other rules
 - The Unicode version is that of the Python that the program was built with. Each report names it.
 - Surrogates (U+D800..U+DFFF) aren't characters, so no table has them, even if a range spans them.
 - An exclusion doesn't affect listed tokens, so `λ` can be left out of names and be a keyword.
-- A `keywords`, `operators` or `normalize` line ends the class above it.
+- A `keywords`, `operators`, `normalize` or `accept` line ends the class above it.
 - A design's lines end with LF or CR LF. Any other line end inside a line is refused, even in a comment,
   and so is an unusual space, such as U+00A0, that's outside quotes and comments.
 - A class needs a `start` line, but exclusions may leave its table empty.
@@ -55,4 +67,8 @@ None.
 - If a rule would take a space between a fusion's tokens, they're shown "each alone", not "apart".
 - Three or more tokens are reported if they fuse and no shorter part of the run does, as `. . .`.
 - `--tables` looks for no problems, so it exits with 0 for any design that can be read.
-- Marks and invisible characters are printed as `\u{0301}`.
+- Marks and invisible characters are printed as `\u{0301}`. An unused accept line's title is printed as
+  I wrote it, with one space between its words.
+- An accept line's title ends at its first bare `for`. A title can't hold a comment or an unusual space.
+- Findings that share a title each count as accepted.
+- A partly accepted finding's example may have accepted characters too, beside the one that it's for.
