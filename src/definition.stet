@@ -2,6 +2,7 @@
 part proofs/definition
 
 import unicode
+import ./accepts { AcceptLine, Accepts }
 import ./charset { Range, covers }
 import ./design { Class, Design, Members, Role, Rule, Spelling }
 import ./items
@@ -32,6 +33,7 @@ type Draft {
   is_class_open: Bool = false,
   listed: Map<Spelling, Role> = Map(),
   forms: List<Form> = [],
+  accepts: List<AcceptLine> = [],
 }
 
 pub fn parse(text: Str, categories: Categories) -> Design {
@@ -99,6 +101,7 @@ fn Draft.add_line(edit self, line: Int, words: [Str], categories: Categories) {
     ["keywords", _, ..] => @add_listed(operands, :word, categories)
     ["operators", _, ..] => @add_listed(operands, :operator, categories)
     ["normalize", _, ..] => @add_forms(operands)
+    ["accept", ..] => @add_accept(line, operands, categories)
     ["word" | "operator", ..] => fail BadLine { message: "expected `{directive} class NAME`" }
     ["start" | "continue" | "except" | "keywords" | "operators" | "normalize"] =>
       fail bad_word(directive, "has nothing after it")
@@ -107,7 +110,7 @@ fn Draft.add_line(edit self, line: Int, words: [Str], categories: Categories) {
 }
 
 const directives =
-  "word class, operator class, start, continue, except, keywords, operators or normalize"
+  "word class, operator class, start, continue, except, keywords, operators, normalize or accept"
 
 fn Draft.open_class(edit self, line: Int, name: Str, role: Role) {
   if not name.char_list().all(c => unicode.is_letter(c) or c is '0'..='9' | '_' | '-') {
@@ -195,6 +198,30 @@ fn Draft.add_forms(edit self, words: [Str]) {
   }
 }
 
+fn Draft.add_accept(edit self, line: Int, words: [Str], categories: Categories) {
+  @is_class_open = false
+
+  // A title has its tokens in quotes and its classes in brackets, so it never has a bare `for`.
+  split = words.find_where(word => word == "for") else words.size
+  if split == 0 { fail bad_word("accept", "needs a finding's title") }
+  if words[..split].first_where(word => word.char_list().any(char => char.is_space()))
+      is some(word) {
+    fail bad_word(word, "has an unusual space. Copy the title as the report prints it")
+  }
+
+  members = if split < words.size { members_for(words[split + 1..], categories) } else { none }
+  @accepts.push(AcceptLine { number: line, title: words[..split].join(" "), members })
+}
+
+fn members_for(words: [Str], categories: Categories) -> Members {
+  if words.is_empty() { fail bad_word("for", "has nothing after it") }
+  if items.has_split_char(words) { fail BadLine { message: split_quotes } }
+
+  var members = Members {}
+  add_to_table(edit members, words, categories)
+  members
+}
+
 fn Draft.finish(self) -> Design {
   claim if succeeds { are_expanded(@classes, result.rules) }
 
@@ -212,5 +239,9 @@ fn Draft.finish(self) -> Design {
     fail Mistake { line: none, message: "the design has no tokens" }
   }
 
-  Design { rules, forms: if @forms.is_empty() { [:nfc, :nfkc] } else { @forms } }
+  Design {
+    rules,
+    forms: if @forms.is_empty() { [:nfc, :nfkc] } else { @forms },
+    accepts: Accepts.of(@accepts),
+  }
 }

@@ -219,3 +219,50 @@ test "a listed word needs quotes just if a start line takes it for several chara
 
   expect refused > 20
 }
+
+fn accepts_in(lines: Str) -> List<AcceptLine> { design_of("keywords if / {lines}").accepts.lines }
+
+test "an accept line has a title, which is its words before a bare `for`" {
+  expect accepts_in(` accept  keyword "for"  then <for> / # note / accept operator "#" except a`)
+    == [
+      AcceptLine { number: 2, title: `keyword "for" then <for>`, members: none },
+      AcceptLine { number: 4, title: `operator "#" except a`, members: none },
+    ]
+}
+
+test "the characters after `for` are read, or refused, as on a start line" {
+  words = each("Lm U+1D6CC..U+1D6CD except ⁿ", "'#' 'A'", "except a", "Cs")
+  [line] = accepts_in("accept T for {words}") else panic("expected one line")
+  expect line.title == "T"
+  expect line.members?.expand() == first_class("word class n / start {words} / start Cs").start
+
+  bad = each(
+    "A",
+    "z..a",
+    "ab",
+    "for",
+    "#",
+    "' '",
+    "\u{A0}",
+    "U+110000",
+    "except",
+    "a except b except c",
+  )
+  expect mistake_in("keywords if / accept T for {bad}") == mistake_in("word class n / start {bad}")
+  expect mistake_in("keywords if / accept T for {bad}").starts_with("2: ")
+}
+
+test "a mistake in an accept line is reported with its line" {
+  expect mistake_in(each("accept", "accept for a")) == `1: "accept" needs a finding's title`
+  expect mistake_in("keywords if / accept T for") == `2: "for" has nothing after it`
+  expect mistake_in("accept T # meant").starts_with(`1: "#" needs single quotes`)
+  expect mistake_in("accept T\u{A0}for a").starts_with(`1: "T\u{00A0}for" has an unusual space`)
+  expect mistake_in("accept T") == "0: the design has no tokens"
+}
+
+test "an accept line ends the class above it, and leaves its tables alone" {
+  expect mistake_in("word class n / start a / accept T / continue a")
+    == `4: "continue" isn't under a class`
+  expect first_class("accept T for b / word class n / start a / accept T for c except a").start
+    == set_of("a")
+}

@@ -1,4 +1,5 @@
 // A language's tokens, with their character sets expanded.
+import ./accepts { Accepts }
 import ./charset { CharSet, Range, covers }
 import ./show
 import ./ucd { Form }
@@ -30,9 +31,9 @@ pub fn Rule.title(self) -> Text {
 }
 
 // When two rules match the same text, the earlier one wins. Listed tokens come before classes.
-pub data Design { rules: List<Rule>, forms: List<Form> }
+pub data Design { rules: List<Rule>, forms: List<Form>, accepts: Accepts = Accepts.of([]) }
 
-// What a design says about one of a class's tables.
+// What a design says about one of a class's tables, or an accept line about its title.
 pub data Members { included: List<Range> = [], excluded: List<Range> = [] }
 
 // Surrogates are code points but not characters: no Unicode text can hold one.
