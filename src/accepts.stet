@@ -1,9 +1,43 @@
 // A design's accept lines, which name the findings that its author means.
+import ./charset { CharSet, Range, last_code }
 import ./design { Members }
+import ./finding { Finding }
 
 // `title` has one space between its words. `members` are the characters after `for`, if it has one.
 pub data AcceptLine { number: Int, title: Text, members: Members? }
 
-pub type Accepts { pub readonly lines: List<AcceptLine> }
+// A title alone stands for every character.
+fn AcceptLine.included(self) -> List<Range> {
+  if @members is some(members) { members.included } else { [Range { first: 0, last: last_code }] }
+}
 
-pub fn Accepts.of(lines: [AcceptLine]) -> Accepts { Accepts { lines } }
+fn AcceptLine.excluded(self) -> List<Range> {
+  if @members is some(members) { members.excluded } else { [] }
+}
+
+pub type Accepts { pub readonly lines: List<AcceptLine>, by_title: Map<Text, List<AcceptLine>> }
+
+pub fn Accepts.of(lines: [AcceptLine]) -> Accepts {
+  Accepts { lines, by_title: lines.group_by(line => line.title) }
+}
+
+fn Accepts.under(self, title: Str) -> List<AcceptLine> { @by_title.get(title) else [] }
+
+fn Accepts.held_back(self, title: Str) -> CharSet {
+  CharSet.of(@under(title).flat_map(line => line.excluded()))
+}
+
+// The characters that are accepted under a title.
+pub fn Accepts.characters(self, title: Str) -> CharSet {
+  CharSet.of(@under(title).flat_map(line => line.included())).without(@held_back(title))
+}
+
+// What's still to be reported of a finding, or none if it's wholly accepted.
+pub fn Accepts.left_of(self, found: Finding) -> Finding? {
+  if found.characters.is_empty() {
+    return if @under(found.title).any(line => line.members is none) { none } else { found }
+  }
+
+  left = found.characters.without(@characters(found.title))
+  if left.is_empty() { none } else { Finding { ..found, characters: left } }
+}

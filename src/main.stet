@@ -7,7 +7,7 @@ import ./definition
 import ./fusions
 import ./normalization
 import ./overlaps
-import ./report { Section }
+import ./report { Report, Section }
 import ./spellings
 import ./tables
 import ./ucd { Categories, Ucd }
@@ -65,8 +65,9 @@ fn run(options: Options) -> u8 {
     Section { heading: "Fusions", findings: fusions.find(design, automaton) },
   ]
 
-  print(report.as_text(design, sections, options.all) + tables.as_text(classes))
-  if sections.all(section => section.findings.is_empty()) { 0 } else { 1 }
+  checked = Report.of(sections, design.accepts)
+  print(checked.as_text(design, options.all) + tables.as_text(classes))
+  if checked.problems().is_empty() { 0 } else { 1 }
 }
 
 fn main() -> u8 {

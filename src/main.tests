@@ -164,6 +164,58 @@ test "a category can be a keyword, and a category or a range can be in quotes" w
   })
 }
 
+test "a wholly accepted finding is counted, and left out with its heading" with scenarios {
+  design = "normalize NFC\noperators - > ->\naccept operator \"-\" then operator \">\" can fuse"
+  stdout = "0 problems and 1 accepted, by Unicode {Ucd.version()} under NFC\n"
+  with_tool(() => {
+    expect run_command("", input: design) == CommandResult { stdout }
+  })
+}
+
+const overlapping = """
+  normalize NFC
+  word class name
+    start a..z ∂ ∇ ∞
+    continue a..z
+  operator class math
+    start ∂ ∇ ∞ ∑
+  """
+
+const overlapping_tables = """
+  <name> start: 29 characters in 4 ranges
+    0061..007A 2202 2207 221E
+
+  <name> continue: 26 characters in 1 range
+    0061..007A
+
+  <math> start: 4 characters in 4 ranges
+    2202 2207 2211 221E
+  """
+
+test "an accept line under a class ends it" with scenarios {
+  input = """
+    normalize NFC
+    word class name
+      start a..z
+    accept NFC turns invalid text into <name>
+      continue a..z
+    """
+
+  with_tool(() => {
+    expect run_command("", input: input) == refusal(`line 5: "continue" isn't under a class`)
+  })
+}
+
+test "accepting leaves the tables as they are" with scenarios {
+  input = "{overlapping}\naccept <name> and <math> start with the same characters for Sm"
+  stdout =
+    "0 problems and 1 accepted, by Unicode {Ucd.version()} under NFC\n\n{overlapping_tables}\n"
+  with_tool(() => {
+    expect run_command("", input: input) == CommandResult { stdout }
+    expect run_command("--tables", input: input) == run_command("--tables", input: overlapping)
+  })
+}
+
 test "a reader that goes away ends the tool with 141" with scenarios {
   with_tool(() => {
     process = start_command("clean")

@@ -1,5 +1,6 @@
 // Prints the findings.
 import unicode
+import ./accepts { Accepts }
 import ./charset { CharSet }
 import ./design { Design, Rule }
 import ./finding { Example, Finding }
@@ -10,11 +11,30 @@ import ./ucd { Ucd }
 
 pub data Section { heading: Text, findings: List<Finding> }
 
-pub fn as_text(design: Design, sections: [Section], lists_all: Bool) -> Text {
-  problems = sections.sum(section => section.findings.size).with_noun("problem", "problems")
+// `sections` have what's left of the findings, and `accepted` counts those that are wholly gone.
+pub data Report { sections: List<Section>, accepted: Int }
+
+pub fn Report.of(sections: [Section], accepts: Accepts) -> Report {
+  left = sections.map(section => Section {
+    heading: section.heading,
+    findings: section.findings.filter_map(found => accepts.left_of(found)),
+  })
+
+  Report { sections: left, accepted: findings_in(sections).size - findings_in(left).size }
+}
+
+fn findings_in(sections: [Section]) -> List<Finding> {
+  sections.flat_map(section => section.findings)
+}
+
+pub fn Report.problems(self) -> List<Finding> { findings_in(@sections) }
+
+pub fn Report.as_text(self, design: Design, lists_all: Bool) -> Text {
+  var counts = @problems().size.with_noun("problem", "problems")
+  if not design.accepts.lines.is_empty() { counts.add(" and {@accepted.with_commas()} accepted") }
   forms = design.forms.map(form => form.label).join(" and ")
-  var text = "{problems}, by Unicode {Ucd.version()} under {forms}\n"
-  for section in sections {
+  var text = "{counts}, by Unicode {Ucd.version()} under {forms}\n"
+  for section in @sections {
     if not section.findings.is_empty() { text.add("\n== {section.heading} ==\n") }
 
     for found in section.findings {

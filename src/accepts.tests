@@ -1,0 +1,40 @@
+import ./finding { Example, Probe }
+import ./helpers { design_of }
+
+fn accepts_of(lines: Str) -> Accepts { design_of("keywords if / {lines}").accepts }
+
+// Accepting doesn't look at the example, so any will do.
+fn finding_of(title: Str, chars: Str) -> Finding {
+  example = Example.of([], Probe { label: "", texts: [['a']] }, Probe { label: "", texts: [] })
+    else panic("a stray differs from nothing")
+  Finding { title, characters: CharSet.of_chars(chars.char_list()), example }
+}
+
+test "a title alone accepts its finding, whatever characters it lists" {
+  found = finding_of("a b", each("", "x", "\0\u{10FFFF}"))
+  expect accepts_of("accept a b").left_of(found) is none
+  expect accepts_of(each("accept a", "accept a b c", "accept ab", "accept A b")).left_of(found)
+    == found
+}
+
+test "a `for` line accepts only its characters, and lines add up" {
+  found = finding_of("T", "abc")
+  expect accepts_of("accept T for a z").left_of(found) == finding_of("T", "bc")
+  expect accepts_of("accept T for a / accept U for b / accept T for c").left_of(found)
+    == finding_of("T", "b")
+  expect accepts_of("accept T for a / accept T for b..c").left_of(found) is none
+}
+
+test "a `for` line never accepts a finding that lists no characters, or keeps it from being accepted" {
+  found = finding_of("T", "")
+  expect accepts_of("accept T for U+0..U+10FFFF").left_of(found) == found
+  expect accepts_of("accept T for a except b / accept T").left_of(found) is none
+}
+
+test "a character after `except` is never accepted under that title, in whatever order" {
+  holding = "accept T for {each("except b", "L except b")}"
+  other = each("accept T", "accept T for a..c")
+  accepts = accepts_of(each("{holding} / {other}", "{other} / {holding}") + " / accept U")
+  expect accepts.left_of(finding_of("T", "abc")) == finding_of("T", "b")
+  expect accepts.left_of(finding_of("U", "abc")) is none
+}
