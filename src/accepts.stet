@@ -32,6 +32,13 @@ pub fn Accepts.characters(self, title: Str) -> CharSet {
   CharSet.of(@under(title).flat_map(line => line.included())).without(@held_back(title))
 }
 
+// Those of a finding's characters that its example may be for: the ones that are left over. If none
+// is, the example won't be shown, so any will do.
+pub fn Accepts.to_show(self, title: Str, listed: CharSet) -> CharSet {
+  left = listed.without(@characters(title))
+  if left.is_empty() { listed } else { left }
+}
+
 // What's still to be reported of a finding, or none if it's wholly accepted.
 pub fn Accepts.left_of(self, found: Finding) -> Finding? {
   if found.characters.is_empty() {

@@ -1,16 +1,22 @@
 // Finds neighboring tokens that are misread when no space separates them.
+import ./alphabet { Alphabet }
 import ./automaton { Automaton, Place }
 import ./charset { CharSet }
 import ./design { Design, Rule }
 import ./finding { Example, Finding, Probe }
 import ./scanner { Token }
+import ./show
 
 pub fn find(design: Design, automaton: Automaton) -> List<Finding> {
   claim every found in result { shows_its_title(design.rules, found) }
 
   var runs = pairs(design, automaton) + longer_runs(design, automaton).map(tokens => Run { tokens })
   runs.sort_by(run => are_all_words(design.rules, run.tokens))  // Those with an operator go first.
-  runs.map(run => finding_for(design.rules, run.tokens, automaton.alphabet.members(run.swallowed)))
+  runs.map(run => {
+    characters = automaton.alphabet.members(Set.of(run.swallowed.keys()))
+    wanted = design.accepts.to_show(title_of(design.rules, run.tokens), characters)
+    finding_for(design.rules, run.showing(wanted, automaton.alphabet), characters)
+  })
 }
 
 // The first reading has just the tokens that the title names, and the second is of their characters
@@ -23,8 +29,23 @@ pub spec fn shows_its_title(rules: [Rule], found: Finding) -> Bool {
 }
 
 // For two classes, `swallowed` has the stand-ins of the characters that can begin the second token
-// of a pair that fuses. Those are the ones to exclude.
-type Run { tokens: List<Token>, swallowed: Set<Char> = Set() }
+// of a pair that fuses, each with a shortest such pair. Those characters are the ones to exclude.
+type Run { tokens: List<Token>, swallowed: Map<Char, List<Token>> = Map() }
+
+// The tokens of a shortest example. If characters are swallowed, it's for one of those wanted.
+fn Run.showing(self, wanted: CharSet, letters: Alphabet) -> List<Token> {
+  if @swallowed.is_empty() or wanted.has(@tokens[1].chars[0]) { return @tokens }
+
+  examples = @swallowed.filter_map((stand_in, pair) => {
+    char = try show.plainest(letters.cells[stand_in].intersection(wanted))
+    var tokens = pair
+    tokens[1].chars[0] = char  // No rule tells a character from its stand-in.
+    some(tokens)
+  })
+
+  examples.min_by(pair => (size_of(pair), show.plainness(pair[1].chars[0])))
+    else panic("the wanted characters are among those that are swallowed")
+}
 
 // Two tokens fuse just when the first, and some start of the second, make a longer token. Returns a
 // shortest such pair for each two rules.
@@ -57,7 +78,8 @@ fn pairs(design: Design, automaton: Automaton) -> List<Run> {
         edit best = shortest.get_or_insert_by(key, () => Run { tokens: pair })
         if size_of(pair) < size_of(best.tokens) { best.tokens = pair }
         if is_class(design.rules[left]) and is_class(design.rules[ending.rule]) {
-          best.swallowed.add(overrun.chars[0])
+          edit own = best.swallowed.get_or_insert(overrun.chars[0], pair)
+          if size_of(pair) < size_of(own) { own = pair }
         }
       }
     }

@@ -107,6 +107,17 @@ test "tokens are shown alone if a rule would take the space between them" {
     == [`operator "-" then operator ">" can fuse: "-",">" "->"`]
 }
 
+test "two classes' example is for a character that's left over" {
+  title = "<name> then <math> can fuse"
+  lines =
+    "word class name / start x / continue ∂ ∇ ∞ / operator class math / start ∂ ∇ ∞ / continue !"
+  expect fusions_in("{lines} / accept {title} for ∂") == [title + `: "x ∇" "x∇"`]
+
+  // Alone, ∇ is a keyword, so it has to go on to be the class's token.
+  expect fusions_in("{lines} / keywords ∇ / accept {title} for ∂").has(title + `: "x ∞" "x∞"`)
+  expect fusions_in("{lines} / keywords ∇ / accept {title} for ∂ ∞").has(title + `: "x ∇!" "x∇!"`)
+}
+
 // A small world: designs over three characters, where every short token can be tried.
 type Letter = Int where 0 <= it <= 2
 type Sketch = listed(Role, Letter, Letter?, Letter?) | class(Role, [Bool; 3], [Bool; 3])

@@ -1,4 +1,5 @@
 // Finds characters that change class under normalization, alone or inside a token.
+import ./accepts { Accepts }
 import ./alphabet
 import ./automaton { Automaton }
 import ./charset { CharSet, Range }
@@ -9,8 +10,9 @@ import ./scanner { Token }
 import ./show
 import ./ucd { Follower, Form, Rewrite, Ucd }
 
-// Thousands of characters can change in the same way, so they share a finding.
-type Group { chars: List<Char>, example: Example }
+// Thousands of characters can change in the same way, so they share a finding. The example is for
+// the character `shown`.
+type Group { chars: List<Char>, accepted: CharSet, shown: Char, example: Example }
 
 // A class, with the characters that start it, to put in front of the one that's being tried.
 type Context { rule: Size, class: Class, leads: Leads }
@@ -25,13 +27,14 @@ pub fn find(design: Design, automaton: Automaton, form: Form) -> List<Finding> {
     var alone: Example? = none
     if is_changed(automaton, rewrite.written, rewrite.normal) {
       example = example_of(design.rules, form, rewrite.written, rewrite.normal)
-      add(edit groups, title(design.rules, form, rewrite, example), rewrite.char, example)
+      heading = title(design.rules, form, rewrite, example)
+      add(edit groups, design.accepts, heading, rewrite.char, example)
       alone = example
     } else {
       endings = automaton.telling_endings(rewrite.written, rewrite.normal, ending_chars)
       if first_change(design, automaton, form, rewrite.written, endings) is some(example) {
         heading = "{title(design.rules, form, rewrite, example)}, at the start of a longer token"
-        add(edit groups, heading, rewrite.char, example)
+        add(edit groups, design.accepts, heading, rewrite.char, example)
       }
     }
 
@@ -49,7 +52,7 @@ pub fn find(design: Design, automaton: Automaton, form: Form) -> List<Finding> {
 
       heading =
         "{title(design.rules, form, rewrite, example)}, after the start of <{context.class.name}>"
-      add(edit groups, heading, rewrite.char, example)
+      add(edit groups, design.accepts, heading, rewrite.char, example)
     }
   }
 
@@ -175,11 +178,31 @@ fn outcome(rules: [Rule], reading: Reading) -> Text {
   }
 }
 
-// Keeps the group's first example that can be shown without escapes, or else its first.
-fn add(edit groups: Map<Text, Group>, heading: Str, char: Char, example: Example) {
-  edit group = groups.get_or_insert(heading, Group { chars: [], example })
+// Keeps the group's first example of the lowest rank.
+fn add(
+  edit groups: Map<Text, Group>,
+  accepts: Accepts,
+  heading: Str,
+  char: Char,
+  example: Example,
+) {
+  edit group = groups.get_or_insert_by(heading, () => Group {
+    chars: [],
+    accepted: accepts.characters(heading),
+    shown: char,
+    example,
+  })
+
   group.chars.push(char)
-  if not is_legible(group.example) and is_legible(example) { group.example = example }
+  if group.rank(char, example) < group.rank(group.shown, group.example) {
+    group.shown = char
+    group.example = example
+  }
+}
+
+// An example should be for a character that isn't accepted, and then need no escapes.
+fn Group.rank(self, char: Char, example: Example) -> (Bool, Bool) {
+  (@accepted.has(char), not is_legible(example))
 }
 
 fn is_legible(example: Example) -> Bool {

@@ -222,3 +222,14 @@ test "every short token that changes has a character listed under a change to va
 
   expect changed > 10_000
 }
+
+test "the example is for a character that's left over, even if it needs an escape" {
+  title = "NFKC turns invalid text into operator"
+  lines = "operators + / accept {title} for"
+  expect changes("{lines} ⁺", :nfkc, '₊') == [title + `: "₊" "+"`]
+
+  inside = "NFKC turns <n> into invalid text, after the start of <n>"
+  name = "word class n / start x / continue ⁺ U+0340 ＋ / accept {inside} for"
+  expect changes("{name} ⁺", :nfkc, '＋') == [inside + `: "x＋" "x+"`]
+  expect changes("{name} ⁺ ＋", :nfkc, '\u{340}') == [inside + `: "x\u{0340}" "x\u{0300}"`]
+}

@@ -16,19 +16,17 @@ fn between_classes(design: Design) -> List<Finding> {
   for position, (first_at, first) in classes {
     for (second_at, second) in classes[position + 1..] {
       starts = first.start.intersection(second.start)
-      unlisted = starts.without(reserved)
       next = show.plainest(first.rest.intersection(second.rest))
-      characters = if next is none { unlisted } else { starts }
-      var text: List<Char> = [show.plainest(unlisted) else show.plainest(characters) else continue]
+      characters = if next is none { starts.without(reserved) } else { starts }
+      title = "<{first.name}> and <{second.name}> start with the same characters"
+      wanted = design.accepts.to_show(title, characters)
+      start = show.plainest(wanted.without(reserved)) else show.plainest(wanted) else continue
+      var text: List<Char> = [start]
       while listed.any(spelling => spelling == text) {
         text.push(next else panic("a listed start is only kept if it goes on"))
       }
 
-      findings.push(Finding {
-        title: "<{first.name}> and <{second.name}> start with the same characters",
-        characters,
-        example: tie(design, text, first_at, second_at),
-      })
+      findings.push(Finding { title, characters, example: tie(design, text, first_at, second_at) })
     }
   }
 

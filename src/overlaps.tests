@@ -69,3 +69,10 @@ test "two classes overlap just where their order matters, and each order gives o
     expect characters == CharSet.of_chars(starts)
   }
 }
+
+test "the example is for a character that's left over, even one that's a listed token" {
+  title = "<a> and <b> start with the same characters"
+  lines = "word class a / start x..z / continue 1 / word class b / start x..z / continue 1"
+  expect overlaps_in("{lines} / keywords y / accept {title} for x") == [title + `: "z" "z"`]
+  expect overlaps_in("{lines} / keywords y / accept {title} for x z") == [title + `: "y1" "y1"`]
+}

@@ -2,6 +2,7 @@
 // the token's decomposed form a piece at a time, and joins the ways that have come to the same
 // point.
 import ./automaton { Automaton, Place }
+import ./charset { CharSet }
 import ./ucd { Form, Ucd }
 
 // A way to write a character, with its decomposed form. `char` is none if normalization leaves it.
@@ -42,8 +43,15 @@ type Point { left: List<Char>, place: Place? }
 type Step { from: Point, piece: Piece, to: Point }
 
 // Returns none if the token, which has to be in normal form, has no other spelling. With
-// `must_be_valid`, only those count in which the scanner finds no stray.
-pub fn Pieces.respell(self, automaton: Automaton, token: Str, must_be_valid: Bool) -> Spellings? {
+// `must_be_valid`, only those count in which the scanner finds no stray. With `wanted`, only those
+// count that have one of its characters, and `chars` has no others.
+pub fn Pieces.respell(
+  self,
+  automaton: Automaton,
+  token: Str,
+  must_be_valid: Bool,
+  wanted: CharSet?,
+) -> Spellings? {
   own = token.char_list()
   whole = Ucd.normalize(@form.decomposing(), token).char_list()
   start = Point { left: whole, place: if must_be_valid { Place {} } else { none } }
@@ -61,8 +69,12 @@ pub fn Pieces.respell(self, automaton: Automaton, token: Str, must_be_valid: Boo
   var texts = List<List<Char>>(), chars = List<Char>()
   for step in reverse steps {
     ending = step.piece.written + (after.get(step.to) else continue)
-    texts.push(before[step.from] + ending)
     keep_plainer(edit after, step.from, ending, own)
+    if wanted is some(members) and not (step.piece.char is some(char) and members.has(char)) {
+      continue
+    }
+
+    texts.push(before[step.from] + ending)
     if step.piece.char is some(char) { chars.push(char) }
   }
 

@@ -20,24 +20,37 @@ pub fn find(design: Design, automaton: Automaton, form: Form) -> List<Finding> {
         title: "{rule.title()} can't be written under {form.label}, which changes it",
         example: example_of(design.rules, form, text, normal),
       })
-    } else if alternatives(pieces, automaton, rule.role, text) is some(others) {
-      findings.push(Finding {
-        title: "{rule.title()} has other spellings under {form.label}",
-        characters: CharSet.of_chars(others.chars),
-        example: example_of(design.rules, form, show.plain(others.plainest), text),
-      })
+    } else if alternatives(pieces, automaton, rule.role, text, none) is some(others) {
+      title = "{rule.title()} has other spellings under {form.label}"
+      characters = CharSet.of_chars(others.chars)
+      wanted = design.accepts.to_show(title, characters)
+      shown = if wanted == characters {
+        others
+      } else {
+        alternatives(pieces, automaton, rule.role, text, wanted)
+          else panic("each listed character is in some spelling")
+      }
+
+      example = example_of(design.rules, form, show.plain(shown.plainest), text)
+      findings.push(Finding { title, characters, example })
     }
   }
 
   findings
 }
 
-fn alternatives(pieces: Pieces, automaton: Automaton, role: Role, text: Str) -> Spellings? {
+fn alternatives(
+  pieces: Pieces,
+  automaton: Automaton,
+  role: Role,
+  text: Str,
+  wanted: CharSet?,
+) -> Spellings? {
   // Most operators have a wide form that no class takes. One normalization finding has them all.
-  valid = pieces.respell(automaton, text, must_be_valid: true)
+  valid = pieces.respell(automaton, text, must_be_valid: true, wanted: wanted)
   if role == :operator { return valid }
 
   // A spelling that the scanner accepts does the most harm, since it silently changes meaning.
-  all = try pieces.respell(automaton, text, must_be_valid: false)
+  all = try pieces.respell(automaton, text, must_be_valid: false, wanted: wanted)
   Spellings { plainest: (valid else all).plainest, chars: all.chars }
 }

@@ -69,3 +69,25 @@ test "a tall stack of marks isn't tried in every order" {
     :nfd,
   ).size == 1
 }
+
+test "the example is for a character that's left over, and is valid if such a one can be" {
+  title = `keyword "if" has other spellings under NFKC`
+  lines = "word class name / start a..z / continue a..z ｆ 𝐟 / keywords if / accept {title} for"
+  expect spellings("{lines} ｆ", :nfkc) == [title + `: "i𝐟" "if"`]
+  expect spellings("{lines} U+0..U+10FFFF except ｉ", :nfkc) == [title + `: "ｉf" "if"`]
+}
+
+test "an operator's example has an accepted character too, if it's only valid with one" {
+  title = `operator "<=" has other spellings under NFKC`
+  lines =
+    "operators <= / operator class wide / start ＜ / continue ＝ ﹦ / accept {title} for ＜ ﹦"
+  expect spellings(lines, :nfkc) == [title + `: "＜＝" "<="`]
+}
+
+test "the example has a character that's left over, though swapping the marks would be plainer" {
+  title = `keyword "q\u{0323}\u{0307}" has other spellings under NFKC`
+  lines = "{names} / keywords q\u{323}\u{307} / accept {title} for U+0..U+10FFFF except ｑ"
+
+  // Both orders of the marks are as plain, so the search keeps the first that it comes to.
+  expect spellings(lines, :nfkc) == [title + `: "ｑ\u{0307}\u{0323}" "q\u{0323}\u{0307}"`]
+}
