@@ -48,3 +48,14 @@ pub fn Accepts.left_of(self, found: Finding) -> Finding? {
   left = found.characters.without(@characters(found.title))
   if left.is_empty() { none } else { Finding { ..found, characters: left } }
 }
+
+// The lines that are about none of these findings, in the design's order.
+pub fn Accepts.unused(self, findings: [Finding]) -> List<AcceptLine> {
+  by_title = findings.group_by(found => found.title)
+  @lines.filter(line => {
+    titled = by_title.get(line.title) else return true
+    members = line.members else return false
+    named = CharSet.of(members.included + members.excluded)
+    titled.all(found => found.characters.intersection(named).is_empty())
+  })
+}

@@ -325,6 +325,64 @@ test "a fusion shows only what's left over" with scenarios {
   })
 }
 
+test "titles are compared word by word, and unused lines follow the findings" with scenarios {
+  input = """
+    normalize NFC
+    accept operator "-" then operator ">" can fuse
+    operators - > -> = == '#' '#='
+    accept   operator "#"  then operator "=" can fuse
+    accept operator "#" then operator "==" can fuse
+    accept operator "=" then operator "=" can fuse
+    accept operator "=" then operator "==" can fuse for =
+    accept operator "=" then operator "=="
+    """
+
+  stdout = """
+    1 problem and 4 accepted, by Unicode {Ucd.version()} under NFC
+
+    == Fusions ==
+
+    operator "=" then operator "==" can fuse
+      apart     "= =="  reads as  operator "=", operator "=="
+      together  "==="   reads as  operator "==", operator "="
+
+    == Unused accept lines ==
+
+    line 7: operator "=" then operator "==" can fuse
+    line 8: operator "=" then operator "=="
+
+    """
+
+  with_tool(() => {
+    expect run_command("", input: input) == CommandResult { exit_code: 1, stdout }
+  })
+}
+
+test "unused lines come before the tables, and aren't problems" with scenarios {
+  title = "<name> and <math> start with the same characters"
+  input = """
+    {overlapping}
+    accept {title} for ∂..∇
+    accept {title} for ∑
+    accept {title} for U+221E
+    """
+
+  stdout = """
+    0 problems and 1 accepted, by Unicode {Ucd.version()} under NFC
+
+    == Unused accept lines ==
+
+    line 8: {title}
+
+    {overlapping_tables}
+
+    """
+
+  with_tool(() => {
+    expect run_command("", input: input) == CommandResult { stdout }
+  })
+}
+
 test "a reader that goes away ends the tool with 141" with scenarios {
   with_tool(() => {
     process = start_command("clean")

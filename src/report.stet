@@ -1,6 +1,6 @@
 // Prints the findings.
 import unicode
-import ./accepts { Accepts }
+import ./accepts { AcceptLine, Accepts }
 import ./charset { CharSet }
 import ./design { Design, Rule }
 import ./finding { Example, Finding }
@@ -12,7 +12,7 @@ import ./ucd { Ucd }
 pub data Section { heading: Text, findings: List<Finding> }
 
 // `sections` have what's left of the findings, and `accepted` counts those that are wholly gone.
-pub data Report { sections: List<Section>, accepted: Int }
+pub data Report { sections: List<Section>, accepted: Int, unused: List<AcceptLine> }
 
 pub fn Report.of(sections: [Section], accepts: Accepts) -> Report {
   left = sections.map(section => Section {
@@ -20,7 +20,12 @@ pub fn Report.of(sections: [Section], accepts: Accepts) -> Report {
     findings: section.findings.filter_map(found => accepts.left_of(found)),
   })
 
-  Report { sections: left, accepted: findings_in(sections).size - findings_in(left).size }
+  all = findings_in(sections)
+  Report {
+    sections: left,
+    accepted: all.size - findings_in(left).size,
+    unused: accepts.unused(all),
+  }
 }
 
 fn findings_in(sections: [Section]) -> List<Finding> {
@@ -45,6 +50,9 @@ pub fn Report.as_text(self, design: Design, lists_all: Bool) -> Text {
       }
     }
   }
+
+  if not @unused.is_empty() { text.add("\n== Unused accept lines ==\n\n") }
+  for line in @unused { text.add("line {line.number}: {line.title}\n") }
 
   text
 }
