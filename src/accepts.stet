@@ -59,3 +59,23 @@ pub fn Accepts.unused(self, findings: [Finding]) -> List<AcceptLine> {
     titled.all(found => found.characters.intersection(named).is_empty())
   })
 }
+
+// An accept line that could be added. With no characters, it's the title alone.
+pub data Proposal { title: Text, characters: CharSet }
+
+// One line for each title, to accept all of these findings that isn't held back.
+pub fn Accepts.proposals(self, problems: [Finding]) -> List<Proposal> {
+  problems
+    .group_by(found => found.title)
+    .filter_map((title, titled) => @proposal_for(title, titled))
+}
+
+fn Accepts.proposal_for(self, title: Str, titled: [Finding]) -> Proposal? {
+  if titled.any(found => found.characters.is_empty()) {
+    return Proposal { title, characters: CharSet.of([]) }
+  }
+
+  listed = CharSet.of(titled.flat_map(found => found.characters.ranges))
+  characters = listed.without(@held_back(title))
+  if characters.is_empty() { none } else { Proposal { title, characters } }
+}

@@ -1,4 +1,4 @@
-// tokencheck [--all] [--tables] [FILE]
+// tokencheck [--all] [--tables | --accept] [FILE]
 import cli
 import io
 import system
@@ -17,7 +17,8 @@ data Options {
   file: cli.FileOrDash?,  // the design, or standard input if there's none
   all: Bool,              // list every character that has a problem
   tables: Bool,           // print only the range tables, as JSON
-}
+  accept: Bool,           // print only the lines that would accept what's still reported
+} where not (tables and accept), "--accept and --tables can't be used together"
 
 Options is cli.Cli { file as "FILE" }
 
@@ -66,6 +67,11 @@ fn run(options: Options) -> u8 {
   ]
 
   checked = Report.of(sections, design.accepts)
+  if options.accept {
+    print(report.as_accept_lines(design.accepts.proposals(checked.problems())))
+    return 0
+  }
+
   print(checked.as_text(design, options.all) + tables.as_text(classes))
   if checked.problems().is_empty() { 0 } else { 1 }
 }

@@ -1,7 +1,7 @@
 // Prints the findings.
 import unicode
-import ./accepts { AcceptLine, Accepts }
-import ./charset { CharSet }
+import ./accepts { AcceptLine, Accepts, Proposal }
+import ./charset { CharSet, Range }
 import ./design { Design, Rule }
 import ./finding { Example, Finding }
 import ./scanner { Token }
@@ -53,6 +53,23 @@ pub fn Report.as_text(self, design: Design, lists_all: Bool) -> Text {
 
   if not @unused.is_empty() { text.add("\n== Unused accept lines ==\n\n") }
   for line in @unused { text.add("line {line.number}: {line.title}\n") }
+
+  text
+}
+
+// The empty line comes first in case the design's last line has no end.
+pub fn as_accept_lines(proposals: [Proposal]) -> Text {
+  var text = if proposals.is_empty() { "" } else { "\n" }
+  for Proposal { title, characters } in proposals {
+    text.add("accept {title}")
+    if not characters.is_empty() { text.add(" for") }
+    for Range { first, last } in characters.ranges {
+      text.add(" U+{show.hex(first)}")
+      if first < last { text.add("..U+{show.hex(last)}") }
+    }
+
+    text.add("\n")
+  }
 
   text
 }
