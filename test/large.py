@@ -2,6 +2,7 @@
 """Runs a design that's far larger than a real one, and whose classes cover all of Unicode."""
 import os
 import random
+import re
 import subprocess
 import unicodedata
 
@@ -15,8 +16,22 @@ for category in "Lu Ll Lo M N S P Z C".split():
     lines += [f"word class {category}", f"start {category}", f"continue {category} Mn"]
 lines += [" ".join(["keywords", *sorted(keywords)]), " ".join(["operators", *sorted(operators)])]
 
-done = subprocess.run([os.environ["PROGRAM"]], input="\n".join(lines).encode(), capture_output=True, timeout=120)
-assert (done.returncode, done.stderr) == (1, b""), (done.returncode, done.stderr)
-report = done.stdout.decode()
+
+def run(added, exit_code, *options):
+    design = "\n".join(lines) + added
+    done = subprocess.run([os.environ["PROGRAM"], *options], input=design.encode(), capture_output=True, timeout=120)
+    assert (done.returncode, done.stderr) == (exit_code, b""), (done.returncode, done.stderr)
+    return done.stdout.decode()
+
+
+report = run("", 1)
 assert report.count('" has other spellings under NFKC\n') >= len(keywords)
 assert "\n<C> continue: " in report
+
+accepts = run("", 0, "--accept")
+accepted = run(accepts, 0)
+assert accepted.startswith(f"0 problems and {report.split()[0]} accepted, ") and "==" not in accepted
+
+# Without each line's first range, every finding that lists characters needs an example for that range.
+partly, count = re.subn(r" for (\S+)(.*)", r" for \2 except \1", accepts)
+assert count >= len(keywords) and run(partly, 1).startswith(f"{count:,} problems and ")

@@ -135,8 +135,9 @@ def check(design):
     labels.update(found.first.label for found in findings)
 
 
-labels = Counter()
-check_designs(check, BROAD, range(16))
-check_designs(check, TANGLED, range(6))
-assert labels.total() > 200 and labels["apart"] and labels["each alone"], labels
-print(labels.total(), "examples checked")
+if __name__ == "__main__":
+    labels = Counter()
+    check_designs(check, BROAD, range(16))
+    check_designs(check, TANGLED, range(6))
+    assert labels.total() > 200 and labels["apart"] and labels["each alone"], labels
+    print(labels.total(), "examples checked")
