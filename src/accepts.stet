@@ -1,5 +1,5 @@
 // A design's accept lines, which name the findings that its author means.
-import ./charset { CharSet, Range, last_code }
+import ./charset { CharSet, Range, covers, last_code }
 import ./design { Members }
 import ./finding { Finding }
 
@@ -16,19 +16,48 @@ fn AcceptLine.excluded(self) -> List<Range> {
 }
 
 pub type Accepts { pub readonly lines: List<AcceptLine>, by_title: Map<Text, List<AcceptLine>> }
+  claim every line in @lines { @by_title.has(line.title) }
+  claim every title, titled in @by_title { titled == @lines.filter(line => line.title == title) }
+
+// Whether some line has the title with nothing after it.
+pub spec fn Accepts.has_alone(self, title: Str) -> Bool {
+  any line in @lines { line.title == title and line.members is none }
+}
+
+pub spec fn Accepts.holds_back(self, title: Str, code: Int) -> Bool {
+  any line in @lines {
+    line.title == title and line.members is some(members) and covers(members.excluded, code)
+  }
+}
+
+pub spec fn Accepts.allows(self, title: Str, code: Int) -> Bool {
+  0 <= code <= last_code and not @holds_back(title, code) and any line in @lines {
+    line.title == title and if line.members is some(members) { covers(members.included, code) }
+  }
+}
 
 pub fn Accepts.of(lines: [AcceptLine]) -> Accepts {
+  claim result.lines == lines
+
   Accepts { lines, by_title: lines.group_by(line => line.title) }
 }
 
-fn Accepts.under(self, title: Str) -> List<AcceptLine> { @by_title.get(title) else [] }
+fn Accepts.under(self, title: Str) -> List<AcceptLine> {
+  claim result == @lines.filter(line => line.title == title)
+
+  @by_title.get(title) else []
+}
 
 fn Accepts.held_back(self, title: Str) -> CharSet {
+  claim every code: Int { result.holds(code) == @holds_back(title, code) }
+
   CharSet.of(@under(title).flat_map(line => line.excluded()))
 }
 
 // The characters that are accepted under a title.
 pub fn Accepts.characters(self, title: Str) -> CharSet {
+  claim every code: Int { result.holds(code) == @allows(title, code) }
+
   CharSet.of(@under(title).flat_map(line => line.included())).without(@held_back(title))
 }
 
@@ -41,6 +70,18 @@ pub fn Accepts.to_show(self, title: Str, listed: CharSet) -> CharSet {
 
 // What's still to be reported of a finding, or none if it's wholly accepted.
 pub fn Accepts.left_of(self, found: Finding) -> Finding? {
+  claim if result is some(left) { left.title == found.title and left.example == found.example }
+  claim if found.characters.is_empty() {
+    if @has_alone(found.title) { result is none } else { result == found }
+  } else {
+    if result is some(left) { not left.characters.is_empty() }
+  }
+
+  claim every code: Int {
+    (result is some(left) and left.characters.holds(code))
+      == (found.characters.holds(code) and not @allows(found.title, code))
+  }
+
   if found.characters.is_empty() {
     return if @under(found.title).any(line => line.members is none) { none } else { found }
   }
@@ -49,28 +90,120 @@ pub fn Accepts.left_of(self, found: Finding) -> Finding? {
   if left.is_empty() { none } else { Finding { ..found, characters: left } }
 }
 
+pub spec fn is_about(line: AcceptLine, found: Finding) -> Bool {
+  line.title == found.title
+    and if line.members is some(members) {
+      any code: Int {
+        found.characters.holds(code)
+          and (covers(members.included, code) or covers(members.excluded, code))
+      }
+    }
+}
+
 // The lines that are about none of these findings, in the design's order.
 pub fn Accepts.unused(self, findings: [Finding]) -> List<AcceptLine> {
-  by_title = findings.group_by(found => found.title)
-  @lines.filter(line => {
-    titled = by_title.get(line.title) else return true
-    members = line.members else return false
-    named = CharSet.of(members.included + members.excluded)
-    titled.all(found => found.characters.intersection(named).is_empty())
-  })
+  claim every line in result { @lines.has(line) }
+  claim every line in @lines {
+    result.has(line) == not any found in findings { is_about(line, found) }
+  }
+
+  groups = by_title(findings)
+  var unused = List<AcceptLine>()
+  for line in @lines {
+    is_used = groups.get(line.title) is some(titled) and line.is_used_by(titled)
+    prove is_used == any found in findings { is_about(line, found) }
+    if not is_used { unused.push(line) }
+  }
+
+  unused
+}
+
+fn by_title(findings: [Finding]) -> Map<Text, List<Finding>> {
+  claim every found in findings {
+    result.get(found.title) is some(titled) and titled.has(found)
+  }
+
+  claim every title, titled in result {
+    every found in titled { found.title == title and findings.has(found) }
+  }
+
+  findings.group_by(found => found.title)
+}
+
+fn AcceptLine.is_used_by(self, titled: [Finding]) -> Bool {
+  proved require every found in titled { found.title == @title }
+  claim result == any found in titled { is_about(self, found) }
+
+  members = @members else return not titled.is_empty()
+  named = CharSet.of(members.included + members.excluded)
+  titled.any(found => found.characters.meets(named))
 }
 
 // An accept line that could be added. With no characters, it's the title alone.
 pub data Proposal { title: Text, characters: CharSet }
 
+// Whether the line accepts all of the finding that isn't held back.
+spec fn Accepts.settles(self, line: Proposal, found: Finding) -> Bool {
+  line.title == found.title
+    and (line.characters.is_empty()
+      or (not found.characters.is_empty() and every code: Int {
+        if found.characters.holds(code) {
+          line.characters.holds(code) or @holds_back(found.title, code)
+        }
+      }))
+}
+
+spec fn Accepts.is_all_held_back(self, found: Finding) -> Bool {
+  not found.characters.is_empty() and every code: Int {
+    if found.characters.holds(code) { @holds_back(found.title, code) }
+  }
+}
+
+// Whether the line names only what's reported and isn't held back. So it won't be unused.
+spec fn Accepts.is_needed(self, line: Proposal, problems: [Finding]) -> Bool {
+  if line.characters.is_empty() {
+    return any found in problems { found.title == line.title and found.characters.is_empty() }
+  }
+
+  every code: Int {
+    if line.characters.holds(code) {
+      not @holds_back(line.title, code)
+        and any found in problems { found.title == line.title and found.characters.holds(code) }
+    }
+  }
+}
+
 // One line for each title, to accept all of these findings that isn't held back.
 pub fn Accepts.proposals(self, problems: [Finding]) -> List<Proposal> {
-  problems
-    .group_by(found => found.title)
-    .filter_map((title, titled) => @proposal_for(title, titled))
+  claim every found in problems {
+    @is_all_held_back(found) or any line in result { @settles(line, found) }
+  }
+
+  claim every line in result { @is_needed(line, problems) }
+
+  groups = by_title(problems)
+  var lines = List<Proposal>()
+  for title, titled in groups {
+    invariant every line in lines { @is_needed(line, problems) }
+    invariant every found in problems {
+      _rest.has(found.title)
+        or @is_all_held_back(found)
+        or any line in lines { @settles(line, found) }
+    }
+
+    if @proposal_for(title, titled) is some(line) { lines.push(line) }
+  }
+
+  lines
 }
 
 fn Accepts.proposal_for(self, title: Str, titled: [Finding]) -> Proposal? {
+  proved require every found in titled { found.title == title }
+  claim if result is some(line) { line.title == title and @is_needed(line, titled) }
+  claim every found in titled {
+    if result is some(line) { @settles(line, found) } else { @is_all_held_back(found) }
+  }
+
   if titled.any(found => found.characters.is_empty()) {
     return Proposal { title, characters: CharSet.of([]) }
   }

@@ -84,6 +84,14 @@ pub fn CharSet.intersection(self, other: CharSet) -> CharSet {
   @without(other.complement())
 }
 
+pub fn CharSet.meets(self, other: CharSet) -> Bool {
+  claim result == any code: Int { @holds(code) and other.holds(code) }
+
+  shared = @intersection(other)
+  prove if shared.ranges.first() is some(range) { shared.holds(range.first) }
+  not shared.is_empty()
+}
+
 pub fn CharSet.has(self, char: Char) -> Bool {
   claim result == @holds(Int(char))
 

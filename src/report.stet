@@ -15,6 +15,12 @@ pub data Section { heading: Text, findings: List<Finding> }
 pub data Report { sections: List<Section>, accepted: Int, unused: List<AcceptLine> }
 
 pub fn Report.of(sections: [Section], accepts: Accepts) -> Report {
+  claim result.sections.size == sections.size and every at, section in sections {
+    every found in section.findings {
+      is_accounted_for(found, result.sections[at].findings, accepts)
+    }
+  }
+
   left = sections.map(section => Section {
     heading: section.heading,
     findings: section.findings.filter_map(found => accepts.left_of(found)),
@@ -25,6 +31,17 @@ pub fn Report.of(sections: [Section], accepts: Accepts) -> Report {
     sections: left,
     accepted: all.size - findings_in(left).size,
     unused: accepts.unused(all),
+  }
+}
+
+// The harm that must never happen is that a finding, or a character under it, is hidden unasked.
+spec fn is_accounted_for(found: Finding, reported: [Finding], accepts: Accepts) -> Bool {
+  if found.characters.is_empty() { return accepts.has_alone(found.title) or reported.has(found) }
+
+  every code: Int {
+    if found.characters.holds(code) and not accepts.allows(found.title, code) {
+      any left in reported { left.title == found.title and left.characters.holds(code) }
+    }
   }
 }
 
