@@ -46,11 +46,16 @@ pub fn parse(text: Str, categories: Categories) -> Design {
     every words in lines_of(text) { not meaning.lists_a_set(words, categories) }
   }
 
+  claim if succeeds {
+    meaning.has_accept_lines(result.accepts.lines, lines_of(text), lines_of(text).size, categories)
+  }
+
   check_line_ends(text)
   lines = lines_of(text)
   var draft = Draft {}
   for at, words in lines {
     invariant every done in lines[..at] { not meaning.lists_a_set(done, categories) }
+    invariant meaning.has_accept_lines(draft.accepts, lines, at, categories)
     invariant draft.classes.size == lines[..at].count(opens_class)
     invariant every class in 0..draft.classes.size {
       has_gathered(draft.classes[class].start, lines, at, class, "start", categories)
@@ -84,6 +89,13 @@ pub fn lines_of(text: Str) -> List<List<Str>> {
 fn Draft.add_line(edit self, line: Int, words: [Str], categories: Categories) {
   claim if succeeds { has_read_line(old @classes, @classes, words, categories) }
   claim if succeeds { not meaning.lists_a_set(words, categories) }
+  claim if succeeds {
+    if words is ["accept", ..] {
+      has_added_accept(old @accepts, @accepts, line, words[1..], categories)
+    } else {
+      @accepts == old @accepts
+    }
+  }
 
   directive = words.first() else return
   if directive.starts_with("#") { return }
@@ -199,6 +211,10 @@ fn Draft.add_forms(edit self, words: [Str]) {
 }
 
 fn Draft.add_accept(edit self, line: Int, words: [Str], categories: Categories) {
+  claim if succeeds {
+    has_added_accept(old @accepts, @accepts, line, words, categories)
+  }
+
   @is_class_open = false
 
   // A title has its tokens in quotes and its classes in brackets, so it never has a bare `for`.
@@ -224,6 +240,7 @@ fn members_for(words: [Str], categories: Categories) -> Members {
 
 fn Draft.finish(self) -> Design {
   claim if succeeds { are_expanded(@classes, result.rules) }
+  claim if succeeds { result.accepts.lines == @accepts }
 
   var rules = @listed.map((spelling, role) => Rule { role, pattern: :listed(spelling) })
   for draft in @classes {

@@ -1,5 +1,6 @@
 // What a design's lines mean, in README.md's terms. The reader in definition.stet is proved against
 // this. A line is a list of words, and a table is named by its directive, "start" or "continue".
+import ./accepts { AcceptLine }
 import ./charset { CharSet, covers }
 import ./design { Rule }
 import ./items
@@ -104,4 +105,39 @@ pub spec fn lists_a_set(words: [Str], categories: Categories) -> Bool {
         and any range in ranges { range.first < range.last }
     }
   }
+}
+
+// Whether the line is what these words after `accept` say. What follows `for` is like a table's
+// line.
+pub spec fn is_read_from(line: AcceptLine, words: [Str], categories: Categories) -> Bool {
+  split = words.find_where(word => word == "for") else words.size
+  line.title == words[..split].join(" ")
+    and if line.members is some(members) {
+      split < words.size and every code: Int {
+        covers(members.included, code) == includes(words[split..], "for", categories, code)
+          and covers(members.excluded, code) == excludes(words[split..], "for", categories, code)
+      }
+    } else {
+      split == words.size
+    }
+}
+
+// No accept line is made up or misread, and none of those among the first `end` lines is lost.
+pub spec fn has_accept_lines(
+  accepts: [AcceptLine],
+  lines: [List<Str>],
+  end: Int,
+  categories: Categories,
+) -> Bool {
+  0 <= end <= lines.size
+    and (every line in accepts {
+      1 <= line.number <= end
+        and lines[line.number - 1] is ["accept", ..]
+        and is_read_from(line, lines[line.number - 1][1..], categories)
+    })
+    and every at in 0..end {
+      if lines[at] is ["accept", ..] {
+        any line in accepts { line.number == at + 1 }
+      }
+    }
 }

@@ -64,6 +64,19 @@ spec fn has_read_line(
   after[..after.size - 1] == before and opened.start == Members {} and opened.rest == Members {}
 }
 
+spec fn has_added_accept(
+  before: [AcceptLine],
+  after: [AcceptLine],
+  number: Int,
+  words: [Str],
+  categories: Categories,
+) -> Bool {
+  added = after.last() else return false
+  after[..after.size - 1] == before
+    and added.number == number
+    and meaning.is_read_from(added, words, categories)
+}
+
 spec fn is_expanded(members: Members, table: charset.CharSet) -> Bool {
   every code: Int {
     table.holds(code)
