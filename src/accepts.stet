@@ -184,6 +184,7 @@ pub fn Accepts.proposals(self, problems: [Finding]) -> List<Proposal> {
   groups = by_title(problems)
   var lines = List<Proposal>()
   for title, titled in groups {
+    // Both claims hold of the titles that are done.
     invariant every line in lines { @is_needed(line, problems) }
     invariant every found in problems {
       _rest.has(found.title)
