@@ -7,6 +7,7 @@
     tmp/tokencheck examples/greek.tokens            # the problems, and then the tables
     tmp/tokencheck --all examples/greek.tokens      # with every affected character listed
     tmp/tokencheck --tables examples/greek.tokens   # only the tables, as JSON
+    tmp/tokencheck --accept examples/greek.tokens   # only the lines that would accept the problems
 
 Keep the folder tokencheck.foreign beside the program. With no file, it reads standard input. It
 exits with 1 if it reports a problem, 2 if the design can't be read, 3 if output was lost (141 for a
@@ -59,8 +60,58 @@ For example, the design above gives:
       together  "a·"   reads as  <name> "a·"
       U+00B7 is MIDDLE DOT
 
+## Accepting what you mean
+
+    accept operator "+" then operator "=" can fuse
+    accept NFKC turns <name> into keyword for Lm U+1D6CC..U+1D6CD except ⁿ
+
+- After `accept` comes a finding's whole title, as the report prints it. The line may stand anywhere,
+  and ends the class above it.
+- Alone, a title accepts every finding that has it. With `for`, it accepts only the characters given,
+  which are written as on a `start` line, and so never a finding that lists none.
+- Lines with the same title add up, but a character after `for … except` is held back: no line accepts
+  it under that title.
+- A wholly accepted finding is only counted. One with characters left over is still a problem. It lists
+  just those, and its example is for one of them.
+- A line is listed as unused, which isn't a problem, if no finding has its title, or if its `for` names
+  none of that finding's characters, before or after `except`.
+- `--accept` prints an empty line and then the lines that would accept what's still reported, apart
+  from what's held back, or else nothing. It exits with 0, and can't be used with `--tables`.
+
+Here's a round with my.tokens:
+
+    normalize NFC
+    word class name
+      start a..z ∂ ∞
+      continue a..z
+    operator class math
+      start ∂ ∞ ∑
+    operators + = +=
+
+1. **Check.** `tmp/tokencheck my.tokens` finds 2 problems: both classes start with ∂ and ∞, and `+`
+   then `=` can fuse.
+2. **Fix** what you don't mean. Here, take ∞ out of `math`.
+3. **Accept the rest.** `tmp/tokencheck --accept my.tokens >> my.tokens` adds these lines, and then
+   the check passes with `0 problems and 2 accepted`.
+
+       accept <name> and <math> start with the same characters for U+2202
+       accept operator "+" then operator "=" can fuse
+
+4. **Check again after an edit.** If you let a name start with ∑, you hear of that alone:
+
+       1 problem and 1 accepted, by Unicode 14.0.0 under NFC
+
+       == Overlaps ==
+
+       <name> and <math> start with the same characters
+         1 character: 2211
+         if <name> wins  "∑"  reads as  <name> "∑"
+         if <math> wins  "∑"  reads as  <math> "∑"
+         U+2211 is N-ARY SUMMATION
+
 ## What "0 problems" leaves out
 
+- **What you've accepted.** A title alone also accepts the characters that a later edit adds to it.
 - **Most neighboring words.** A word is a keyword or a word class's token. Words alone are only
   reported where a keyword of one character fuses with the class's token after it. So these aren't:
   a longer keyword then a word (`let` `x`), a class's token then a word (`x` `λ`, `x` `1`), two
@@ -75,17 +126,25 @@ For example, the design above gives:
 ## What's proved, and what isn't
 
 Proved:
-- If a design is accepted, each class's two tables have exactly the characters that its lines include
+- If a design can be read, each class's two tables have exactly the characters that its lines include
   and don't exclude, apart from surrogates. A character that's named after an `except` is in no table
   that the line is about, wherever the line stands in its class. This starts from the design's words
   and the ranges that each one names. A category's are the ones that were loaded for it.
-- If a design is accepted, no word on a `keywords` or `operators` line is one that a `start` line
+- If a design can be read, no word on a `keywords` or `operators` line is one that a `start` line
   reads as a range of several characters, and none on an `operators` line names a loaded category.
 - No two ranges of a table overlap or touch, and the JSON that's made from the tables reads back as
   the same ranges.
 - The scanner's tokens are the longest matches, one after another, from the start of a text to its
   end. Only spaces that no rule takes are left out. A tie goes to the rule that an overlap's example
   favors, or else to the earlier rule, and a design's listed tokens come before its classes.
+- If a design can be read, none of its accept lines is lost or made up, and each has the title and the
+  characters that its words give.
+- Each finding that the searches return, and each character under it, is accepted by those lines or is
+  kept for the report. A finding keeps just the characters that aren't accepted, and one that's held
+  back never is.
+- A line counts as unused just if it's about none of the findings that it's compared with.
+- The lines that are chosen for `--accept` cover every problem that they're given, apart from what's
+  held back, and name only those problems and their characters.
 
 Checked for every example as it's made, with a proof that no example can skip the check:
 - Its two readings differ, in their rules or their characters. A reading of one text is proved to be
@@ -95,9 +154,12 @@ Checked for every example as it's made, with a proof that no example can skip th
 
 Only tested:
 - Splitting a design into words, the ranges that a word such as `a..z` names, the names of classes,
-  the text that each listed word stands for, and that a valid design is accepted.
+  the text that each listed word stands for, and that a valid design can be read.
 - Python's answers, loading the categories from them, the wording of titles, the order of findings,
   handing the tables to the printer, and printing the report.
+- Handing the findings from one of those steps to the next, the counts and the exit code, that what
+  `--accept` prints reads back as the lines that were chosen, and that a partly accepted finding's
+  example is for a character that's left over.
 - That an "each alone" reading is the scanner's, that an example's second text is the normal form of
   its first, and that two classes' overlap shows the readings of their two orders.
 - That the searches miss nothing, and that each listed character has its finding's problem. NOTES.md
@@ -110,3 +172,4 @@ Only tested:
 | test/reference.py | The tables, every example, the overlaps, and the pairs that fuse |
 | test/changes.py | Every character's normalization, alone and inside the tokens of each class |
 | test/spellings.py | Every other spelling of each keyword and operator |
+| test/accepts.py | What drawn accept lines leave of a report, its examples, and appending `--accept`'s lines |
