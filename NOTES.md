@@ -1,12 +1,9 @@
 # Notes
 
 ## Open questions
-1. Should a spelling's example always use one of its listed characters? Today, a keyword with two marks
-   can be shown with the marks swapped, which takes none of them. Rule 12 would change that example,
-   but a design without accept lines has to get the same report as before. So it stays, until one of
-   that finding's characters is accepted.
-2. Should `accept TITLE except ∞`, with no `for`, be refused, or hold ∞ back? For now those words are
-   part of the title, so the line does nothing and is listed as unused. `for except ∞` holds it back.
+1. Should `accept all HEADING` also accept a character that another line holds back with `for except`?
+   It's meant to accept every finding there, "whatever characters it lists", but rule 10 says that such
+   a character is never accepted. For now rule 10 wins: that character alone is still reported.
 
 ## Rules that must always hold
 1. A table holds exactly the characters that my definitions allow.
@@ -23,11 +20,12 @@
    put the whole of it in quotes.
 10. Nothing that I haven't accepted is ever hidden: each finding, and each character under it, is either
     accepted by my lines or still reported. A character after an `except` is never accepted under that
-    line's title.
+    line's title, even by `accept all`.
 11. Once I append what `--accept` prints, the design has 0 problems, apart from characters that I held
     back, and no new unused line.
-12. A finding's example is for a character that's still listed, if it lists any (but see question 1).
-13. Accepting changes no other finding and no table.
+12. A finding's example is for a character that's still listed, if it lists any.
+13. Accepting changes no other finding and no table. Accepting a heading changes nothing under any other.
+14. The order of my accept lines never changes which problems I'm shown.
 
 ## Other rules
 - The Unicode version is that of the Python that the program was built with. Each report names it.
@@ -59,6 +57,8 @@
 - A spelling's finding lists the characters that can stand for a part of the token, even an accent,
   or that can be written in parts. An operator's other spellings count only if the scanner accepts
   them as written. Marks are tried in every order in which none is moved ahead of more than three.
+- A spelling's example uses a listed character if it has the character itself, or all of its canonical
+  parts in a row. That comes before being a text that the scanner accepts, and before being short.
 - There's one fusion finding for each two rules. Beside an operator, all keywords count as one rule,
   and a class that swallows a neighbor stands for the listed operators that it matches.
 - A keyword of one code point has a finding of its own for each word class that fuses after it. These
@@ -69,6 +69,8 @@
 - `--tables` looks for no problems, so it exits with 0 for any design that can be read.
 - Marks and invisible characters are printed as `\u{0301}`. An unused accept line's title is printed as
   I wrote it, with one space between its words.
-- An accept line's title ends at its first bare `for`. A title can't hold a comment or an unusual space.
+- An accept line's title ends at its first bare `for`. A title can't hold a comment, an unusual space or
+  a bare `except`.
+- Anything but one heading after `accept all`, even a comment, is refused with the four headings.
 - Findings that share a title each count as accepted.
 - A partly accepted finding's example may have accepted characters too, beside the one that it's for.
