@@ -70,7 +70,7 @@ For example, the design above gives:
 - Alone, a title accepts every finding that has it. With `for`, it accepts only the characters given,
   which are written as on a `start` line, and so never a finding that lists none.
 - Lines with the same title add up, but a character after `for … except` is held back: no line accepts
-  it under that title.
+  it under that title. An `except` with no `for` before it is refused: write `for except`.
 - A wholly accepted finding is only counted. One with characters left over is still a problem. It lists
   just those, and its example is for one of them.
 - A line is listed as unused, which isn't a problem, if no finding has its title, or if its `for` names

@@ -42,7 +42,7 @@ test "a character after `except` is never accepted under that title, in whatever
 test "a line is unused if no finding has its title, or its `for` names none of that one's characters" {
   findings = [finding_of("T", "ab"), finding_of("U", ""), finding_of("V", "z")]
   used = each("T", "U", "T for b..z", "T for z except a", "T for except a", "T for a except a")
-  unused = each("W", "W for a", "T for z", "T for y except z", "U for U+0..U+10FFFF", "T except a")
+  unused = each("W", "W for a", "T for z", "T for y except z", "U for U+0..U+10FFFF")
   accepts = accepts_of("accept {unused} / accept {used} / accept {used} / accept {unused}")
   expect accepts.unused(findings).map(line => line.number) == [2, 5]
 }

@@ -217,12 +217,17 @@ fn Draft.add_accept(edit self, line: Int, words: [Str], categories: Categories) 
 
   @is_class_open = false
 
-  // A title has its tokens in quotes and its classes in brackets, so it never has a bare `for`.
+  // A title has its tokens in quotes and its classes in brackets, so it never has a bare `for` or
+  // `except`.
   split = words.find_where(word => word == "for") else words.size
   if split == 0 { fail bad_word("accept", "needs a finding's title") }
   if words[..split].first_where(word => word.char_list().any(char => char.is_space()))
       is some(word) {
     fail bad_word(word, "has an unusual space. Copy the title as the report prints it")
+  }
+
+  if words[..split].has("except") {
+    fail bad_word("except", "has no `for` before it. To hold characters back, write `for except`")
   }
 
   members = if split < words.size { members_for(words[split + 1..], categories) } else { none }

@@ -223,10 +223,12 @@ test "a listed word needs quotes just if a start line takes it for several chara
 fn accepts_in(lines: Str) -> List<AcceptLine> { design_of("keywords if / {lines}").accepts.lines }
 
 test "an accept line has a title, which is its words before a bare `for`" {
-  expect accepts_in(` accept  keyword "for"  then <for> / # note / accept operator "#" except a`)
+  expect accepts_in(
+    ` accept  keyword "for"  then <for> / # note / accept operator "#" "except" <except>`
+  )
     == [
       AcceptLine { number: 2, title: `keyword "for" then <for>`, members: none },
-      AcceptLine { number: 4, title: `operator "#" except a`, members: none },
+      AcceptLine { number: 4, title: `operator "#" "except" <except>`, members: none },
     ]
 }
 
@@ -258,6 +260,12 @@ test "a mistake in an accept line is reported with its line" {
   expect mistake_in("accept T # meant").starts_with(`1: "#" needs single quotes`)
   expect mistake_in("accept T\u{A0}for a").starts_with(`1: "T\u{00A0}for" has an unusual space`)
   expect mistake_in("accept T") == "0: the design has no tokens"
+}
+
+test "a bare `except` needs a `for` before it" {
+  words = each("T except ∞", "T except", "except ∞", "T except ∞ for a", "T except a for except b")
+  expect mistake_in("keywords if / accept {words}")
+    == "2: \"except\" has no `for` before it. To hold characters back, write `for except`"
 }
 
 test "an accept line ends the class above it, and leaves its tables alone" {

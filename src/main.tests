@@ -243,6 +243,24 @@ test "an overlap's character is held back, though another line accepts the title
   })
 }
 
+test "an `except` with no `for` before it is refused" with scenarios {
+  input = """
+    normalize NFC
+    word class name
+      start a..z ∂ ∞
+      continue a..z
+    operator class math
+      start ∂ ∞ ∑
+    operators + = +=
+    accept <name> and <math> start with the same characters except ∞
+    """
+
+  message = "\"except\" has no `for` before it. To hold characters back, write `for except`"
+  with_tool(() => {
+    expect run_command("", input: input) == refusal("line 8: {message}")
+  })
+}
+
 test "a change and a spelling show only what's left over" with scenarios {
   input = """
     normalize NFKC
