@@ -57,8 +57,8 @@
 - A spelling's finding lists the characters that can stand for a part of the token, even an accent,
   or that can be written in parts. An operator's other spellings count only if the scanner accepts
   them as written. Marks are tried in every order in which none is moved ahead of more than three.
-- A spelling's example uses a listed character if it has the character itself, or all of its canonical
-  parts in a row. That comes before being a text that the scanner accepts, and before being short.
+- A spelling's example uses a listed character if it has it more often than the token does, or has it
+  in parts that normalization changes. That comes before being valid text, and before being short.
 - There's one fusion finding for each two rules. Beside an operator, all keywords count as one rule,
   and a class that swallows a neighbor stands for the listed operators that it matches.
 - A keyword of one code point has a finding of its own for each word class that fuses after it. These

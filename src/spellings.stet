@@ -24,7 +24,9 @@ pub fn find(design: Design, automaton: Automaton, form: Form) -> List<Finding> {
       title = "{rule.title()} has other spellings under {form.label}"
       characters = CharSet.of_chars(others.chars)
       wanted = design.accepts.to_show(title, characters)
-      shown = if wanted == characters {
+      keeps_plainest =
+        characters.is_empty() or (wanted == characters and uses_listed(others, spelling, form))
+      shown = if keeps_plainest {
         others
       } else {
         alternatives(pieces, automaton, rule.role, text, wanted)
@@ -37,6 +39,21 @@ pub fn find(design: Design, automaton: Automaton, form: Form) -> List<Finding> {
   }
 
   findings
+}
+
+// Whether the plainest spelling brings in a listed character, whole or in parts that normalization
+// changes. It may only swap the token's own marks.
+fn uses_listed(others: Spellings, token: [Char], form: Form) -> Bool {
+  added = others.plainest.filter(
+    char => others.plainest.count(c => c == char) > token.count(c => c == char)
+  )
+  if added.any(char => others.chars.has(char)) { return true }
+
+  text = show.plain(others.plainest)
+  Set.of(others.chars).any(char => {
+    parts = Ucd.normalize(:nfd, "{char}")
+    text.contains(parts) and Ucd.normalize(form, parts) != parts
+  })
 }
 
 fn alternatives(

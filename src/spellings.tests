@@ -91,3 +91,33 @@ test "the example has a character that's left over, though swapping the marks wo
   // Both orders of the marks are as plain, so the search keeps the first that it comes to.
   expect spellings(lines, :nfkc) == [title + `: "ｑ\u{0307}\u{0323}" "q\u{0323}\u{0307}"`]
 }
+
+fn example_in(lines: Str, form: Form) -> Text {
+  design = design_of(lines)
+  [found] = find(design, Automaton.of(design), form) else panic("expected one finding")
+  show.plain(found.example.first.probe.chars())
+}
+
+test "the example uses a listed character, even without accept lines" {
+  token = "{each("keywords", "operators")} q\u{323}\u{301}"
+  expect example_in("{names} / {token}", each(:nfc, :nfd)).contains("\u{341}")
+}
+
+test "a keyword's example uses a listed character, though only swapped marks are valid" {
+  expect example_in("{names} except U+0341 / keywords q\u{323}\u{301}", :nfc).contains("\u{341}")
+}
+
+test "a listed character isn't used by leaving it as the token has it" {
+  expect example_in("{names} / keywords éq\u{323}\u{301}", :nfc).contains("\u{341}")
+}
+
+test "a listed character isn't used by parts that are in normal form" {
+  lines = "word class name / start a / continue U+0302 U+0316 / keywords a\u{316}\u{302}"
+  expect example_in(lines, :nfd) == "â\u{316}"
+}
+
+test "the plainest spelling stays if it has a listed character, whole or in parts" {
+  // ê is listed because it can be written in parts, which would make a longer example.
+  expect example_in("{names} / keywords ệ", :nfc) == "ê\u{323}"
+  expect example_in("{names} / keywords ê", :nfc) == "e\u{302}"
+}

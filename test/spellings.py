@@ -56,12 +56,19 @@ def check_token(design, token, kind, reported):
     used = set().union(*(alike[char] for char in set("".join(counted))))
     chars = {char for char in used if not is_normalized(design.form, char)}
     joined = "\n".join(counted)
-    chars |= {char for char, parts in IN_PARTS.items() if parts in joined and not is_normalized(design.form, parts)}
+    in_parts = {char for char, parts in IN_PARTS.items() if parts in joined and not is_normalized(design.form, parts)}
+    chars |= in_parts
+
+    def may_be_shown(text):
+        added = Counter(text) - Counter(token)
+        return not chars or not chars.isdisjoint(added) or any(IN_PARTS[char] in text for char in in_parts)
+
+    best = [*filter(may_be_shown, valid)] or [*filter(may_be_shown, counted)]
 
     found = reported.pop(f"{kind} {token} has other spellings under {design.form}")
     assert found.chars == chars, (token, found.chars ^ chars)
-    assert found.second.texts == [token] and is_valid(found.first.tokens) == bool(valid), found
-    assert len(found.first.texts[0]) == min(map(len, valid or others)), found
+    assert found.second.texts == [token] and is_valid(found.first.tokens) == (best[0] in valid), found
+    assert may_be_shown(found.first.texts[0]) and len(found.first.texts[0]) == min(map(len, best)), found
     counts[kind] += 1
 
 
