@@ -70,7 +70,10 @@ pub fn Accepts.to_show(self, title: Str, listed: CharSet) -> CharSet {
 
 // What's still to be reported of a finding, or none if it's wholly accepted.
 pub fn Accepts.left_of(self, found: Finding) -> Finding? {
-  claim if result is some(left) { left.title == found.title and left.example == found.example }
+  claim if result is some(left) {
+    left.heading == found.heading and left.title == found.title and left.example == found.example
+  }
+
   claim if found.characters.is_empty() {
     if @has_alone(found.title) { result is none } else { result == found }
   } else {

@@ -7,7 +7,7 @@ fn accepts_of(lines: Str) -> Accepts { design_of("keywords if / {lines}").accept
 fn finding_of(title: Str, chars: Str) -> Finding {
   example = Example.of([], Probe { label: "", texts: [['a']] }, Probe { label: "", texts: [] })
     else panic("a stray differs from nothing")
-  Finding { title, characters: CharSet.of_chars(chars.char_list()), example }
+  Finding { heading: :overlaps, title, characters: CharSet.of_chars(chars.char_list()), example }
 }
 
 test "a title alone accepts its finding, whatever characters it lists" {

@@ -41,5 +41,18 @@ pub fn Example.of(rules: [Rule], first: Probe, second: Probe) -> Example? {
   }
 }
 
+// The report's headings, in its order.
+pub table Heading | label: Str {
+  overlaps        | "Overlaps"
+  normalization   | "Normalization"
+  spellings       | "Spellings"
+  fusions         | "Fusions"
+}
+
 // `characters` are those that have this problem, if it's one that characters have.
-pub data Finding { title: Text, characters: CharSet = CharSet.of([]), example: Example }
+pub data Finding {
+  heading: Heading,
+  title: Text,
+  characters: CharSet = CharSet.of([]),
+  example: Example,
+}

@@ -198,7 +198,7 @@ fn finding_for(rules: [Rule], tokens: [Token], characters: CharSet) -> Finding {
     else panic("together, the first token runs into the second")
   if example.first.tokens != tokens { panic("the searches only return whole tokens") }
 
-  Finding { title: title_of(rules, tokens), characters, example }
+  Finding { heading: :fusions, title: title_of(rules, tokens), characters, example }
 }
 
 // A space that a rule takes doesn't just separate tokens, so then each is scanned alone.

@@ -7,7 +7,7 @@ import ./definition
 import ./fusions
 import ./normalization
 import ./overlaps
-import ./report { Report, Section }
+import ./report { Report }
 import ./spellings
 import ./tables
 import ./ucd { Categories, Ucd }
@@ -53,27 +53,19 @@ fn run(options: Options) -> u8 {
   }
 
   automaton = Automaton.of(design)
-  sections = [
-    Section { heading: "Overlaps", findings: overlaps.find(design) },
-    Section {
-      heading: "Normalization",
-      findings: design.forms.flat_map(form => normalization.find(design, automaton, form)),
-    },
-    Section {
-      heading: "Spellings",
-      findings: design.forms.flat_map(form => spellings.find(design, automaton, form)),
-    },
-    Section { heading: "Fusions", findings: fusions.find(design, automaton) },
-  ]
+  findings = overlaps.find(design)
+    + design.forms.flat_map(form => normalization.find(design, automaton, form))
+    + design.forms.flat_map(form => spellings.find(design, automaton, form))
+    + fusions.find(design, automaton)
 
-  checked = Report.of(sections, design.accepts)
+  checked = Report.of(findings, design.accepts)
   if options.accept {
-    print(report.as_accept_lines(design.accepts.proposals(checked.problems())))
+    print(report.as_accept_lines(design.accepts.proposals(checked.problems)))
     return 0
   }
 
   print(checked.as_text(design, options.all) + tables.as_text(classes))
-  if checked.problems().is_empty() { 0 } else { 1 }
+  if checked.problems.is_empty() { 0 } else { 1 }
 }
 
 fn main() -> u8 {

@@ -27,14 +27,14 @@ pub fn find(design: Design, automaton: Automaton, form: Form) -> List<Finding> {
     var alone: Example? = none
     if is_changed(automaton, rewrite.written, rewrite.normal) {
       example = example_of(design.rules, form, rewrite.written, rewrite.normal)
-      heading = title(design.rules, form, rewrite, example)
-      add(edit groups, design.accepts, heading, rewrite.char, example)
+      title = title_of(design.rules, form, rewrite, example)
+      add(edit groups, design.accepts, title, rewrite.char, example)
       alone = example
     } else {
       endings = automaton.telling_endings(rewrite.written, rewrite.normal, ending_chars)
       if first_change(design, automaton, form, rewrite.written, endings) is some(example) {
-        heading = "{title(design.rules, form, rewrite, example)}, at the start of a longer token"
-        add(edit groups, design.accepts, heading, rewrite.char, example)
+        title = "{title_of(design.rules, form, rewrite, example)}, at the start of a longer token"
+        add(edit groups, design.accepts, title, rewrite.char, example)
       }
     }
 
@@ -50,14 +50,14 @@ pub fn find(design: Design, automaton: Automaton, form: Form) -> List<Finding> {
       example = first_change(design, automaton, form, begun, frame.endings) else continue
       if not wants_any and example.first.is_refused() { continue }
 
-      heading =
-        "{title(design.rules, form, rewrite, example)}, after the start of <{context.class.name}>"
-      add(edit groups, design.accepts, heading, rewrite.char, example)
+      title = "{title_of(design.rules, form, rewrite, example)}, after the start of <{context.class.name}>"
+      add(edit groups, design.accepts, title, rewrite.char, example)
     }
   }
 
-  findings = groups.map((heading, group) => Finding {
-    title: heading,
+  findings = groups.map((title, group) => Finding {
+    heading: :normalization,
+    title,
     characters: CharSet.of_chars(group.chars),
     example: group.example,
   })
@@ -161,7 +161,7 @@ fn contexts_of(
   contexts
 }
 
-fn title(rules: [Rule], form: Form, rewrite: Rewrite, example: Example) -> Text {
+fn title_of(rules: [Rule], form: Form, rewrite: Rewrite, example: Example) -> Text {
   before = outcome(rules, example.first)
   after = outcome(rules, example.second)
   how = if rewrite.is_one_char() { "" } else { ", when a character is written in parts" }
@@ -179,16 +179,10 @@ fn outcome(rules: [Rule], reading: Reading) -> Text {
 }
 
 // Keeps the group's first example of the lowest rank.
-fn add(
-  edit groups: Map<Text, Group>,
-  accepts: Accepts,
-  heading: Str,
-  char: Char,
-  example: Example,
-) {
-  edit group = groups.get_or_insert_by(heading, () => Group {
+fn add(edit groups: Map<Text, Group>, accepts: Accepts, title: Str, char: Char, example: Example) {
+  edit group = groups.get_or_insert_by(title, () => Group {
     chars: [],
-    accepted: accepts.characters(heading),
+    accepted: accepts.characters(title),
     shown: char,
     example,
   })

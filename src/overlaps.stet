@@ -26,7 +26,8 @@ fn between_classes(design: Design) -> List<Finding> {
         text.push(next else panic("a listed start is only kept if it goes on"))
       }
 
-      findings.push(Finding { title, characters, example: tie(design, text, first_at, second_at) })
+      example = tie(design, text, first_at, second_at)
+      findings.push(Finding { heading: :overlaps, title, characters, example })
     }
   }
 
@@ -43,6 +44,7 @@ fn with_operators(design: Design) -> List<Finding> {
     for (class_at, class) in classes {
       if scanner.match_size(design.rules[class_at].pattern, spelling) == spelling.size {
         findings.push(Finding {
+          heading: :overlaps,
           title: "{design.rules[at].title()} is also a <{class.name}>",
           example: tie(design, spelling, at, class_at),
         })

@@ -3,35 +3,20 @@ import unicode
 import ./accepts { AcceptLine, Accepts, Proposal }
 import ./charset { CharSet, Range }
 import ./design { Design, Rule }
-import ./finding { Example, Finding }
+import ./finding { Example, Finding, Heading }
 import ./scanner { Token }
 import ./show
 import ./tables
 import ./ucd { Ucd }
 
-pub data Section { heading: Text, findings: List<Finding> }
+// `problems` are what's left of the findings, and `accepted` counts those that are wholly gone.
+pub data Report { problems: List<Finding>, accepted: Int, unused: List<AcceptLine> }
 
-// `sections` have what's left of the findings, and `accepted` counts those that are wholly gone.
-pub data Report { sections: List<Section>, accepted: Int, unused: List<AcceptLine> }
+pub fn Report.of(findings: [Finding], accepts: Accepts) -> Report {
+  claim every found in findings { is_accounted_for(found, result.problems, accepts) }
 
-pub fn Report.of(sections: [Section], accepts: Accepts) -> Report {
-  claim result.sections.size == sections.size and every at, section in sections {
-    every found in section.findings {
-      is_accounted_for(found, result.sections[at].findings, accepts)
-    }
-  }
-
-  left = sections.map(section => Section {
-    heading: section.heading,
-    findings: section.findings.filter_map(found => accepts.left_of(found)),
-  })
-
-  all = findings_in(sections)
-  Report {
-    sections: left,
-    accepted: all.size - findings_in(left).size,
-    unused: accepts.unused(all),
-  }
+  problems = findings.filter_map(found => accepts.left_of(found))
+  Report { problems, accepted: findings.size - problems.size, unused: accepts.unused(findings) }
 }
 
 // The harm that must never happen is that a finding, or a character under it, is hidden unasked.
@@ -40,26 +25,23 @@ spec fn is_accounted_for(found: Finding, reported: [Finding], accepts: Accepts) 
 
   every code: Int {
     if found.characters.holds(code) and not accepts.allows(found.title, code) {
-      any left in reported { left.title == found.title and left.characters.holds(code) }
+      any left in reported {
+        left.heading == found.heading and left.title == found.title and left.characters.holds(code)
+      }
     }
   }
 }
 
-fn findings_in(sections: [Section]) -> List<Finding> {
-  sections.flat_map(section => section.findings)
-}
-
-pub fn Report.problems(self) -> List<Finding> { findings_in(@sections) }
-
 pub fn Report.as_text(self, design: Design, lists_all: Bool) -> Text {
-  var counts = @problems().size.with_noun("problem", "problems")
+  var counts = @problems.size.with_noun("problem", "problems")
   if not design.accepts.lines.is_empty() { counts.add(" and {@accepted.with_commas()} accepted") }
   forms = design.forms.map(form => form.label).join(" and ")
   var text = "{counts}, by Unicode {Ucd.version()} under {forms}\n"
-  for section in @sections {
-    if not section.findings.is_empty() { text.add("\n== {section.heading} ==\n") }
+  for heading in Heading.all {
+    section = @problems.filter(found => found.heading == heading)
+    if not section.is_empty() { text.add("\n== {heading.label} ==\n") }
 
-    for found in section.findings {
+    for found in section {
       text.add("\n{found.title}\n")
       if not found.characters.is_empty() { text.add("  {summary(found.characters, lists_all)}\n") }
       for line in readings(design.rules, found.example) + names(found.example) {

@@ -17,6 +17,7 @@ pub fn find(design: Design, automaton: Automaton, form: Form) -> List<Finding> {
     normal = Ucd.normalize(form, text)
     if normal != text {
       findings.push(Finding {
+        heading: :spellings,
         title: "{rule.title()} can't be written under {form.label}, which changes it",
         example: example_of(design.rules, form, text, normal),
       })
@@ -34,7 +35,7 @@ pub fn find(design: Design, automaton: Automaton, form: Form) -> List<Finding> {
       }
 
       example = example_of(design.rules, form, show.plain(shown.plainest), text)
-      findings.push(Finding { title, characters, example })
+      findings.push(Finding { heading: :spellings, title, characters, example })
     }
   }
 
