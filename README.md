@@ -49,7 +49,8 @@ character that begins no token is a *stray*, and makes the text invalid.
 
 - **Overlaps:** two classes that match the same text, or an operator that a class matches.
 - **Normalization:** characters that change class, alone, inside a token or when written in parts.
-- **Spellings:** other texts that normalize to a keyword or an operator.
+- **Spellings:** other texts that normalize to a keyword or an operator. If a finding lists
+  characters, its example uses one.
 - **Fusions:** neighbors that are misread without a space, where at least one is an operator, or
   where a keyword of one character (one code point) comes before a word class's token, as in `λx`.
 
@@ -64,19 +65,23 @@ For example, the design above gives:
 
     accept operator "+" then operator "=" can fuse
     accept NFKC turns <name> into keyword for Lm U+1D6CC..U+1D6CD except ⁿ
+    accept all Spellings
 
-- After `accept` comes a finding's whole title, as the report prints it. The line may stand anywhere,
-  and ends the class above it.
+- After `accept` comes a finding's whole title, or `all` and one heading, as the report prints them.
+  The line may stand anywhere, and ends the class above it.
 - Alone, a title accepts every finding that has it. With `for`, it accepts only the characters given,
   which are written as on a `start` line, and so never a finding that lists none.
-- Lines with the same title add up, but a character after `for … except` is held back: no line accepts
-  it under that title. An `except` with no `for` before it is refused: write `for except`.
+- `accept all` takes Overlaps, Normalization, Spellings or Fusions, and accepts every finding under
+  that heading. **It also accepts what later edits add under its heading,** so you won't hear of that.
+- Lines add up, but a character after `for … except` is held back: no line accepts it under that
+  title, not even `accept all`. An `except` with no `for` before it is refused: write `for except`.
 - A wholly accepted finding is only counted. One with characters left over is still a problem. It lists
   just those, and its example is for one of them.
 - A line is listed as unused, which isn't a problem, if no finding has its title, or if its `for` names
-  none of that finding's characters, before or after `except`.
-- `--accept` prints an empty line and then the lines that would accept what's still reported, apart
-  from what's held back, or else nothing. It exits with 0, and can't be used with `--tables`.
+  none of that finding's characters, before or after `except`. An `accept all` line is unused if the
+  design has no finding under its heading, accepted or not.
+- `--accept` prints an empty line and then the lines that would accept, by title, what's still reported,
+  apart from what's held back, or else nothing. It exits with 0, and can't be used with `--tables`.
 
 Here's a round with my.tokens:
 
@@ -111,7 +116,8 @@ Here's a round with my.tokens:
 
 ## What "0 problems" leaves out
 
-- **What you've accepted.** A title alone also accepts the characters that a later edit adds to it.
+- **What you've accepted.** A title alone also accepts the characters that a later edit adds to it,
+  and `accept all` the findings too.
 - **Most neighboring words.** A word is a keyword or a word class's token. Words alone are only
   reported where a keyword of one character fuses with the class's token after it. So these aren't:
   a longer keyword then a word (`let` `x`), a class's token then a word (`x` `λ`, `x` `1`), two

@@ -1,12 +1,27 @@
 // A design's accept lines, which name the findings that its author means.
 import ./charset { CharSet, Range, covers, last_code }
 import ./design { Members }
-import ./finding { Finding }
+import ./finding { Finding, Heading }
 
-// `title` has one space between its words. `members` are the characters after `for`, if it has one.
-pub data AcceptLine { number: Int, title: Text, members: Members? }
+// The findings that a line names: those with a title, which has one space between its words, or all
+// under a heading.
+pub type Subject = titled(Text) | all(Heading)
 
-// A title alone stands for every character.
+pub fn Subject.as_written(self) -> Text {
+  match self {
+    :titled(title) => title
+    :all(heading) => "all {heading.label}"
+  }
+}
+
+// `members` are the characters after `for`, if it has one.
+pub data AcceptLine { number: Int, subject: Subject, members: Members? }
+
+spec fn AcceptLine.names(self, heading: Heading, title: Str) -> Bool {
+  @subject == :titled(title) or @subject == :all(heading)
+}
+
+// A line with no `for` stands for every character.
 fn AcceptLine.included(self) -> List<Range> {
   if @members is some(members) { members.included } else { [Range { first: 0, last: last_code }] }
 }
@@ -15,56 +30,68 @@ fn AcceptLine.excluded(self) -> List<Range> {
   if @members is some(members) { members.excluded } else { [] }
 }
 
-pub type Accepts { pub readonly lines: List<AcceptLine>, by_title: Map<Text, List<AcceptLine>> }
-  claim every line in @lines { @by_title.has(line.title) }
-  claim every title, titled in @by_title { titled == @lines.filter(line => line.title == title) }
+pub type Accepts {
+  pub readonly lines: List<AcceptLine>,
+  by_subject: Map<Subject, List<AcceptLine>>,
+}
+  claim every line in @lines { @by_subject.has(line.subject) }
+  claim every subject, group in @by_subject {
+    group == @lines.filter(line => line.subject == subject)
+  }
 
-// Whether some line has the title with nothing after it.
-pub spec fn Accepts.has_alone(self, title: Str) -> Bool {
-  any line in @lines { line.title == title and line.members is none }
+// Whether some line has the heading or the title with nothing after it.
+pub spec fn Accepts.has_alone(self, heading: Heading, title: Str) -> Bool {
+  any line in @lines { line.names(heading, title) and line.members is none }
 }
 
 pub spec fn Accepts.holds_back(self, title: Str, code: Int) -> Bool {
   any line in @lines {
-    line.title == title and line.members is some(members) and covers(members.excluded, code)
+    line.subject == :titled(title)
+      and line.members is some(members)
+      and covers(members.excluded, code)
   }
 }
 
-pub spec fn Accepts.allows(self, title: Str, code: Int) -> Bool {
+pub spec fn Accepts.allows(self, heading: Heading, title: Str, code: Int) -> Bool {
   0 <= code <= last_code and not @holds_back(title, code) and any line in @lines {
-    line.title == title and if line.members is some(members) { covers(members.included, code) }
+    line.names(heading, title)
+      and if line.members is some(members) { covers(members.included, code) }
   }
 }
 
 pub fn Accepts.of(lines: [AcceptLine]) -> Accepts {
   claim result.lines == lines
 
-  Accepts { lines, by_title: lines.group_by(line => line.title) }
+  Accepts { lines, by_subject: lines.group_by(line => line.subject) }
 }
 
-fn Accepts.under(self, title: Str) -> List<AcceptLine> {
-  claim result == @lines.filter(line => line.title == title)
+fn Accepts.under(self, subject: Subject) -> List<AcceptLine> {
+  claim result == @lines.filter(line => line.subject == subject)
 
-  @by_title.get(title) else []
+  @by_subject.get(subject) else []
+}
+
+fn Accepts.naming(self, heading: Heading, title: Str) -> List<AcceptLine> {
+  @under(:titled(title)) + @under(:all(heading))
 }
 
 fn Accepts.held_back(self, title: Str) -> CharSet {
   claim every code: Int { result.holds(code) == @holds_back(title, code) }
 
-  CharSet.of(@under(title).flat_map(line => line.excluded()))
+  CharSet.of(@under(:titled(title)).flat_map(line => line.excluded()))
 }
 
 // The characters that are accepted under a title.
-pub fn Accepts.characters(self, title: Str) -> CharSet {
-  claim every code: Int { result.holds(code) == @allows(title, code) }
+pub fn Accepts.characters(self, heading: Heading, title: Str) -> CharSet {
+  claim every code: Int { result.holds(code) == @allows(heading, title, code) }
 
-  CharSet.of(@under(title).flat_map(line => line.included())).without(@held_back(title))
+  CharSet.of(@naming(heading, title).flat_map(line => line.included())).without(@held_back(title))
 }
 
 // Those of a finding's characters that its example may be for: the ones that are left over. If none
 // is, the example won't be shown, so any will do.
-pub fn Accepts.to_show(self, title: Str, listed: CharSet) -> CharSet {
-  left = listed.without(@characters(title))
+pub fn Accepts.to_show(self, heading: Heading, title: Str, listed: CharSet) -> CharSet {
+  left = listed.without(@characters(heading, title))
   if left.is_empty() { listed } else { left }
 }
 
@@ -75,26 +102,30 @@ pub fn Accepts.left_of(self, found: Finding) -> Finding? {
   }
 
   claim if found.characters.is_empty() {
-    if @has_alone(found.title) { result is none } else { result == found }
+    if @has_alone(found.heading, found.title) { result is none } else { result == found }
   } else {
     if result is some(left) { not left.characters.is_empty() }
   }
 
   claim every code: Int {
     (result is some(left) and left.characters.holds(code))
-      == (found.characters.holds(code) and not @allows(found.title, code))
+      == (found.characters.holds(code) and not @allows(found.heading, found.title, code))
   }
 
   if found.characters.is_empty() {
-    return if @under(found.title).any(line => line.members is none) { none } else { found }
+    return if @naming(found.heading, found.title).any(line => line.members is none) {
+      none
+    } else {
+      found
+    }
   }
 
-  left = found.characters.without(@characters(found.title))
+  left = found.characters.without(@characters(found.heading, found.title))
   if left.is_empty() { none } else { Finding { ..found, characters: left } }
 }
 
 pub spec fn is_about(line: AcceptLine, found: Finding) -> Bool {
-  line.title == found.title
+  line.names(found.heading, found.title)
     and if line.members is some(members) {
       any code: Int {
         found.characters.holds(code)
@@ -111,9 +142,14 @@ pub fn Accepts.unused(self, findings: [Finding]) -> List<AcceptLine> {
   }
 
   groups = by_title(findings)
+  sections = findings.group_by(found => found.heading)
   var unused = List<AcceptLine>()
   for line in @lines {
-    is_used = groups.get(line.title) is some(titled) and line.is_used_by(titled)
+    is_used = match line.subject {
+      :titled(title) => groups.get(title) is some(named) and line.is_used_by(named)
+      :all(heading) => sections.get(heading) is some(named) and line.is_used_by(named)
+    }
+
     prove is_used == any found in findings { is_about(line, found) }
     if not is_used { unused.push(line) }
   }
@@ -133,13 +169,13 @@ fn by_title(findings: [Finding]) -> Map<Text, List<Finding>> {
   findings.group_by(found => found.title)
 }
 
-fn AcceptLine.is_used_by(self, titled: [Finding]) -> Bool {
-  proved require every found in titled { found.title == @title }
-  claim result == any found in titled { is_about(self, found) }
+fn AcceptLine.is_used_by(self, findings: [Finding]) -> Bool {
+  proved require every found in findings { @names(found.heading, found.title) }
+  claim result == any found in findings { is_about(self, found) }
 
-  members = @members else return not titled.is_empty()
+  members = @members else return not findings.is_empty()
   named = CharSet.of(members.included + members.excluded)
-  titled.any(found => found.characters.meets(named))
+  findings.any(found => found.characters.meets(named))
 }
 
 // An accept line that could be added. With no characters, it's the title alone.

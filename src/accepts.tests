@@ -46,3 +46,23 @@ test "a line is unused if no finding has its title, or its `for` names none of t
   accepts = accepts_of("accept {unused} / accept {used} / accept {used} / accept {unused}")
   expect accepts.unused(findings).map(line => line.number) == [2, 5]
 }
+
+test "a heading accepts its findings, whatever characters they list, and no others" {
+  found = Finding { ..finding_of("T", each("", "x", "\0\u{10FFFF}")), heading: each(Heading.all) }
+  heading = each(Heading.all)
+  left = accepts_of("accept all {heading.label}").left_of(found)
+  expect if heading == found.heading { left is none } else { left == found }
+}
+
+test "a heading doesn't accept a character that's held back, in whatever order" {
+  (holding, all) = ("accept T for except b", "accept all Overlaps")
+  accepts = accepts_of(each("{holding} / {all}", "{all} / {holding}"))
+  expect accepts.left_of(finding_of("T", "abc")) == finding_of("T", "b")
+  expect accepts.left_of(each(finding_of("U", "abc"), finding_of("T", ""))) is none
+}
+
+test "a heading is unused if it has no finding, and makes no other line unused" {
+  lines = "accept all Overlaps / accept all Fusions / accept T for a / accept T"
+  unused = accepts_of("{lines} / {lines}").unused([finding_of("T", "ab")])
+  expect unused.map(line => line.number) == [3, 7]
+}

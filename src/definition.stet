@@ -5,6 +5,7 @@ import unicode
 import ./accepts { AcceptLine, Accepts }
 import ./charset { Range, covers }
 import ./design { Class, Design, Members, Role, Rule, Spelling }
+import ./finding { Heading }
 import ./items
 import ./meaning { excludes, has_exact_tables, has_nothing_excluded, includes, names, opens_class }
 import ./show
@@ -99,6 +100,12 @@ fn Draft.add_line(edit self, line: Int, words: [Str], categories: Categories) {
 
   directive = words.first() else return
   if directive.starts_with("#") { return }
+
+  // This comes before the test for a comment, so that any mistake in it is told the headings.
+  if words is ["accept", "all", ..] {
+    @add_accept_all(line, words[2..])
+    return
+  }
 
   // This could be a comment or an operator, and a wrong guess would go unnoticed.
   if words.first_where(word => word.starts_with("#")) is some(word) {
@@ -211,6 +218,7 @@ fn Draft.add_forms(edit self, words: [Str]) {
 }
 
 fn Draft.add_accept(edit self, line: Int, words: [Str], categories: Categories) {
+  proved require words is not ["all", ..]
   claim if succeeds {
     has_added_accept(old @accepts, @accepts, line, words, categories)
   }
@@ -231,7 +239,17 @@ fn Draft.add_accept(edit self, line: Int, words: [Str], categories: Categories) 
   }
 
   members = if split < words.size { members_for(words[split + 1..], categories) } else { none }
-  @accepts.push(AcceptLine { number: line, title: words[..split].join(" "), members })
+  @accepts.push(AcceptLine { number: line, subject: :titled(words[..split].join(" ")), members })
+}
+
+const needs_heading =
+  "`accept all` needs just one heading: Overlaps, Normalization, Spellings or Fusions"
+
+fn Draft.add_accept_all(edit self, line: Int, words: [Str]) {
+  @is_class_open = false
+  heading = Heading.all.first_where(heading => words is [word] and word == heading.label)
+    else fail BadLine { message: needs_heading }
+  @accepts.push(AcceptLine { number: line, subject: :all(heading), members: none })
 }
 
 fn members_for(words: [Str], categories: Categories) -> Members {

@@ -227,15 +227,15 @@ test "an accept line has a title, which is its words before a bare `for`" {
     ` accept  keyword "for"  then <for> / # note / accept operator "#" "except" <except>`
   )
     == [
-      AcceptLine { number: 2, title: `keyword "for" then <for>`, members: none },
-      AcceptLine { number: 4, title: `operator "#" "except" <except>`, members: none },
+      AcceptLine { number: 2, subject: :titled(`keyword "for" then <for>`), members: none },
+      AcceptLine { number: 4, subject: :titled(`operator "#" "except" <except>`), members: none },
     ]
 }
 
 test "the characters after `for` are read, or refused, as on a start line" {
   words = each("Lm U+1D6CC..U+1D6CD except ⁿ", "'#' 'A'", "except a", "Cs")
   [line] = accepts_in("accept T for {words}") else panic("expected one line")
-  expect line.title == "T"
+  expect line.subject == :titled("T")
   expect line.members?.expand() == first_class("word class n / start {words} / start Cs").start
 
   bad = each(
@@ -273,4 +273,32 @@ test "an accept line ends the class above it, and leaves its tables alone" {
     == `4: "continue" isn't under a class`
   expect first_class("accept T for b / word class n / start a / accept T for c except a").start
     == set_of("a")
+}
+
+test "`accept all` takes a heading as the report prints it, and ends the class above it" {
+  heading = each(Heading.all)
+  expect accepts_in(" accept  all\t{heading.label} ")
+    == [AcceptLine { number: 2, subject: :all(heading), members: none }]
+  expect mistake_in("word class n / start a / accept all {heading.label} / continue a")
+    == `4: "continue" isn't under a class`
+}
+
+test "anything else after `accept all` is refused with the four headings" {
+  words = each(
+    "",
+    "fusions",
+    "Fusion",
+    "'Fusions'",
+    "Fusions Fusions",
+    "Fusions Overlaps",
+    "Unused accept lines",
+    "for a",
+    "Fusions for a",
+    "Fusions except a",
+    "Fusions for except a",
+    "Fusions # meant",
+    "Fusions\u{A0}",
+  )
+  expect mistake_in("keywords if / accept all {words}")
+    == "2: `accept all` needs just one heading: Overlaps, Normalization, Spellings or Fusions"
 }

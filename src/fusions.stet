@@ -14,7 +14,7 @@ pub fn find(design: Design, automaton: Automaton) -> List<Finding> {
   runs.sort_by(run => are_all_words(design.rules, run.tokens))  // Those with an operator go first.
   runs.map(run => {
     characters = automaton.alphabet.members(Set.of(run.swallowed.keys()))
-    wanted = design.accepts.to_show(title_of(design.rules, run.tokens), characters)
+    wanted = design.accepts.to_show(:fusions, title_of(design.rules, run.tokens), characters)
     finding_for(design.rules, run.showing(wanted, automaton.alphabet), characters)
   })
 }

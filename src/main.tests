@@ -483,6 +483,152 @@ test "an edit that adds a character to an accepted finding is reported" with sce
   })
 }
 
+test "accepted headings are counted and left out, and the others stay" with scenarios {
+  input = """
+    normalize NFKC
+    word class name
+      start λ μ U+1D6CC U+1D706
+    keywords λ
+    operators - > ->
+    accept all Normalization
+    accept all Spellings
+    """
+
+  stdout = """
+    1 problem and 6 accepted, by Unicode {Ucd.version()} under NFKC
+
+    == Fusions ==
+
+    operator "-" then operator ">" can fuse
+      apart     "- >"  reads as  operator "-", operator ">"
+      together  "->"   reads as  operator "->"
+
+    <name> start: 4 characters in 3 ranges
+      03BB..03BC 1D6CC 1D706
+
+    """
+
+  with_tool(() => {
+    expect run_command("", input: input) == CommandResult { exit_code: 1, stdout }
+  })
+}
+
+test "a finding counts once, however many lines accept it, and empty headings are unused"
+    with scenarios {
+  input = """
+    accept all Fusions
+    normalize NFC
+    word class name
+      start a..z ∂ ∞
+      continue a..z
+    operator class math
+      start ∂ ∞ ∑
+    operators + = +=
+    accept  all  Spellings
+    accept <name> and <math> start with the same characters for ∂
+    accept all Overlaps
+    accept <name> and <math> start with the same characters for ∑
+    accept all Overlaps
+    accept all Normalization
+    """
+
+  stdout = """
+    0 problems and 2 accepted, by Unicode {Ucd.version()} under NFC
+
+    == Unused accept lines ==
+
+    line 9: all Spellings
+    line 12: <name> and <math> start with the same characters
+    line 14: all Normalization
+
+    <name> start: 28 characters in 3 ranges
+      0061..007A 2202 221E
+
+    <name> continue: 26 characters in 1 range
+      0061..007A
+
+    <math> start: 3 characters in 3 ranges
+      2202 2211 221E
+
+    """
+
+  with_tool(() => {
+    expect run_command("", input: input) == CommandResult { stdout }
+  })
+}
+
+test "--accept prints titles for what the accepted headings leave" with scenarios {
+  input = """
+    normalize NFKC
+    word class name
+      start λ μ U+1D6CC U+1D706
+    keywords λ
+    operators - > ->
+    accept all Normalization
+    """
+
+  stdout = """
+
+    accept keyword "λ" has other spellings under NFKC for U+1D6CC U+1D706 U+1D740 U+1D77A U+1D7B4
+    accept operator "-" then operator ">" can fuse
+
+    """
+
+  with_tool(() => {
+    expect run_command("--accept", input: input) == CommandResult { stdout }
+  })
+}
+
+test "a heading with no finding accepts nothing" with scenarios {
+  input = """
+    normalize NFC
+    operators - > ->
+    accept all Overlaps
+    """
+
+  stdout = """
+    1 problem and 0 accepted, by Unicode {Ucd.version()} under NFC
+
+    == Fusions ==
+
+    operator "-" then operator ">" can fuse
+      apart     "- >"  reads as  operator "-", operator ">"
+      together  "->"   reads as  operator "->"
+
+    == Unused accept lines ==
+
+    line 3: all Overlaps
+
+    """
+
+  with_tool(() => {
+    expect run_command("", input: input) == CommandResult { exit_code: 1, stdout }
+  })
+}
+
+test "`accept all` is refused without just one heading" with scenarios {
+  message = "`accept all` needs just one heading: Overlaps, Normalization, Spellings or Fusions"
+  design = "normalize NFC\noperators - > ->"
+  with_tool(() => {
+    expect run_command("", input: "{design}\naccept all fusions") == refusal("line 3: {message}")
+    expect run_command("--tables", input: "{design}\naccept all Normalization for L")
+      == refusal("line 3: {message}")
+    expect run_command("", input: "normalize NFC\naccept all\noperators - > ->")
+      == refusal("line 2: {message}")
+  })
+}
+
+test "a character that's held back is shown, though its heading is accepted" with scenarios {
+  title = "<name> and <math> start with the same characters"
+  input = "{overlapping}\naccept all Overlaps\naccept {title} for except ∞"
+  with_tool(() => {
+    checked = run_command("", input: input)
+    expect checked.exit_code == 1 and checked.stdout.starts_with("1 problem and 0 accepted,")
+    expect checked.stdout.contains("{title}\n  1 character: 221E\n  if <name> wins  \"∞\"")
+    expect run_command("--accept", input: input) == CommandResult {}
+  })
+}
+
 test "a reader that goes away ends the tool with 141" with scenarios {
   with_tool(() => {
     process = start_command("clean")

@@ -110,8 +110,16 @@ pub spec fn lists_a_set(words: [Str], categories: Categories) -> Bool {
 // Whether the line is what these words after `accept` say. What follows `for` is like a table's
 // line.
 pub spec fn is_read_from(line: AcceptLine, words: [Str], categories: Categories) -> Bool {
+  if words is ["all", ..] {
+    return words is [_, label]
+      and line.subject is :all(heading)
+      and heading.label == label
+      and line.members is none
+  }
+
   split = words.find_where(word => word == "for") else words.size
-  line.title == words[..split].join(" ")
+  line.subject is :titled(title)
+    and title == words[..split].join(" ")
     and if line.members is some(members) {
       split < words.size and every code: Int {
         covers(members.included, code) == includes(words[split..], "for", categories, code)

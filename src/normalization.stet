@@ -182,7 +182,7 @@ fn outcome(rules: [Rule], reading: Reading) -> Text {
 fn add(edit groups: Map<Text, Group>, accepts: Accepts, title: Str, char: Char, example: Example) {
   edit group = groups.get_or_insert_by(title, () => Group {
     chars: [],
-    accepted: accepts.characters(title),
+    accepted: accepts.characters(:normalization, title),
     shown: char,
     example,
   })

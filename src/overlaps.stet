@@ -19,7 +19,7 @@ fn between_classes(design: Design) -> List<Finding> {
       next = show.plainest(first.rest.intersection(second.rest))
       characters = if next is none { starts.without(reserved) } else { starts }
       title = "<{first.name}> and <{second.name}> start with the same characters"
-      wanted = design.accepts.to_show(title, characters)
+      wanted = design.accepts.to_show(:overlaps, title, characters)
       start = show.plainest(wanted.without(reserved)) else show.plainest(wanted) else continue
       var text: List<Char> = [start]
       while listed.any(spelling => spelling == text) {

@@ -21,10 +21,12 @@ pub fn Report.of(findings: [Finding], accepts: Accepts) -> Report {
 
 // The harm that must never happen is that a finding, or a character under it, is hidden unasked.
 spec fn is_accounted_for(found: Finding, reported: [Finding], accepts: Accepts) -> Bool {
-  if found.characters.is_empty() { return accepts.has_alone(found.title) or reported.has(found) }
+  if found.characters.is_empty() {
+    return accepts.has_alone(found.heading, found.title) or reported.has(found)
+  }
 
   every code: Int {
-    if found.characters.holds(code) and not accepts.allows(found.title, code) {
+    if found.characters.holds(code) and not accepts.allows(found.heading, found.title, code) {
       any left in reported {
         left.heading == found.heading and left.title == found.title and left.characters.holds(code)
       }
@@ -51,7 +53,9 @@ pub fn Report.as_text(self, design: Design, lists_all: Bool) -> Text {
   }
 
   if not @unused.is_empty() { text.add("\n== Unused accept lines ==\n\n") }
-  for line in @unused { text.add("line {line.number}: {line.title}\n") }
+  for line in @unused {
+    text.add("line {line.number}: {line.subject.as_written()}\n")
+  }
 
   text
 }

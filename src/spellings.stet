@@ -24,7 +24,7 @@ pub fn find(design: Design, automaton: Automaton, form: Form) -> List<Finding> {
     } else if alternatives(pieces, automaton, rule.role, text, none) is some(others) {
       title = "{rule.title()} has other spellings under {form.label}"
       characters = CharSet.of_chars(others.chars)
-      wanted = design.accepts.to_show(title, characters)
+      wanted = design.accepts.to_show(:spellings, title, characters)
       keeps_plainest =
         characters.is_empty() or (wanted == characters and uses_listed(others, spelling, form))
       shown = if keeps_plainest {
