@@ -179,3 +179,4 @@ Only tested:
 | test/changes.py | Every character's normalization, alone and inside the tokens of each class |
 | test/spellings.py | Every other spelling of each keyword and operator |
 | test/accepts.py | What drawn accept lines leave of a report, its examples, and appending `--accept`'s lines |
+| test/headings.py | The same with `accept all`, in two orders, and that the other headings stay as they were |

@@ -10,7 +10,7 @@ from model import BROAD, CROWDED, TANGLED, check_designs, codes_of
 from program import expand, parse_findings, parse_ranges, run
 from reference import check_example
 
-# `given` is None if the line has no `for`.
+# `given` is None if the line has no `for`. An `accept all` line's `title` is like "all Fusions".
 Line = namedtuple("Line", "text title given held")
 
 
@@ -42,9 +42,13 @@ def held_back(title, lines):
     return set().union(*(line.held for line in lines if line.title == title))
 
 
+def names(line, found):
+    return line.title in (found.title, f"all {found.section}")
+
+
 def left_of(found, lines):
     """The characters that are left over, or None if the finding is wholly accepted."""
-    own = [line for line in lines if line.title == found.title]
+    own = [line for line in lines if names(line, found)]
     if not found.chars:
         return None if any(line.given is None for line in own) else set()
     accepted = set().union(*(found.chars if line.given is None else line.given for line in own))
@@ -52,8 +56,8 @@ def left_of(found, lines):
 
 
 def is_used(line, findings):
-    titled = [found for found in findings if found.title == line.title]
-    return any(line.given is None or found.chars & (line.given | line.held) for found in titled)
+    named = [found for found in findings if names(line, found)]
+    return any(line.given is None or found.chars & (line.given | line.held) for found in named)
 
 
 def is_example_for(found, char):
@@ -121,12 +125,14 @@ def read_proposal(text):
     return Line(text, title, set(map(chr, expand(ranges))) or None, set())
 
 
-def check(design):
-    rng = random.Random(design.text)
-    plain = run(design, "--all")[1]
+def draw_lines(rng, plain):
     lines = [draw_line(rng, found) for found in parse_findings(plain) for _ in range(rng.choice([0, 1, 1, 1, 2]))]
     rng.shuffle(lines)
+    return lines
 
+
+def check_lines(design, lines, plain):
+    """Checks the report with these lines, and then with `--accept`'s too. Returns the first's findings."""
     # Half of the lines go above the design, and half below it.
     texts, half = [line.text for line in lines], len(lines) // 2
     text = "\n".join([*texts[:half], design.text, *texts[half:]])
@@ -144,11 +150,18 @@ def check(design):
     assert all(is_used(line, problems) for line in added)
     for found in check_report(with_text(design, text + output), lines + added, numbers, plain):
         assert found.chars and found.chars <= held_back(found.title, lines), found
+    return problems
+
+
+def check(design):
+    plain = run(design, "--all")[1]
+    check_lines(design, draw_lines(random.Random(design.text), plain), plain)
 
 
 counts = Counter()
-check_designs(check, BROAD, [1, 5, 8, 9, 16, 18, 19, 22, 32, 33, 34, 40])  # Their classes overlap widely.
-check_designs(check, TANGLED, range(4))
-check_designs(check, CROWDED, [4, 7, 11, 22])
-assert len(counts) == 5 and min(counts.values()) > 10, counts
-print(dict(counts))
+if __name__ == "__main__":
+    check_designs(check, BROAD, [1, 5, 8, 9, 16, 18, 19, 22, 32, 33, 34, 40])  # Their classes overlap widely.
+    check_designs(check, TANGLED, range(4))
+    check_designs(check, CROWDED, [4, 7, 11, 22])
+    assert len(counts) == 5 and min(counts.values()) > 10, counts
+    print(dict(counts))

@@ -35,3 +35,6 @@ assert accepted.startswith(f"0 problems and {report.split()[0]} accepted, ") and
 # Without each line's first range, every finding that lists characters needs an example for that range.
 partly, count = re.subn(r" for (\S+)(.*)", r" for \2 except \1", accepts)
 assert count >= len(keywords) and run(partly, 1).startswith(f"{count:,} problems and ")
+
+headings = "".join(f"\naccept all {heading}" for heading in ["Overlaps", "Normalization", "Spellings", "Fusions"])
+assert run(headings, 0) == accepted
