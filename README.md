@@ -143,11 +143,14 @@ Proved:
 - The scanner's tokens are the longest matches, one after another, from the start of a text to its
   end. Only spaces that no rule takes are left out. A tie goes to the rule that an overlap's example
   favors, or else to the earlier rule, and a design's listed tokens come before its classes.
-- If a design can be read, none of its accept lines is lost or made up, and each has the title and the
-  characters that its words give.
+- If a design can be read, none of its accept lines is lost or made up, and each has the heading, or
+  the title and the characters, that its words give. No title has a bare `except`.
 - Each finding that the searches return, and each character under it, is accepted by those lines or is
   kept for the report. A finding keeps just the characters that aren't accepted, and one that's held
   back never is.
+- Of a finding under its heading, `accept all` leaves just the characters that are held back.
+- Whether a given finding is kept, and with which characters, doesn't depend on the order of the accept
+  lines, on repeats, or on whether other headings are accepted.
 - A line counts as unused just if it's about none of the findings that it's compared with.
 - The lines that are chosen for `--accept` cover every problem that they're given, apart from what's
   held back, and name only those problems and their characters.
@@ -161,11 +164,13 @@ Checked for every example as it's made, with a proof that no example can skip th
 Only tested:
 - Splitting a design into words, the ranges that a word such as `a..z` names, the names of classes,
   the text that each listed word stands for, and that a valid design can be read.
-- Python's answers, loading the categories from them, the wording of titles, the order of findings,
-  handing the tables to the printer, and printing the report.
+- Python's answers, loading the categories from them, each finding's heading, the wording of titles,
+  the order of findings, handing the tables to the printer, and printing the report.
 - Handing the findings from one of those steps to the next, the counts and the exit code, that what
-  `--accept` prints reads back as the lines that were chosen, and that a partly accepted finding's
-  example is for a character that's left over.
+  `--accept` prints reads back as the lines that were chosen, and that a finding's example is for a
+  character that's still listed.
+- That the searches return the same findings, with the same examples, whatever the order of the accept
+  lines, and whichever other headings are accepted.
 - That an "each alone" reading is the scanner's, that an example's second text is the normal form of
   its first, and that two classes' overlap shows the readings of their two orders.
 - That the searches miss nothing, and that each listed character has its finding's problem. NOTES.md

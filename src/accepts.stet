@@ -72,6 +72,11 @@ fn Accepts.under(self, subject: Subject) -> List<AcceptLine> {
 }
 
 fn Accepts.naming(self, heading: Heading, title: Str) -> List<AcceptLine> {
+  claim every line in result { @lines.has(line) and line.names(heading, title) }
+  claim every line in @lines {
+    if line.names(heading, title) { result.has(line) }
+  }
+
   @under(:titled(title)) + @under(:all(heading))
 }
 
@@ -122,6 +127,51 @@ pub fn Accepts.left_of(self, found: Finding) -> Finding? {
 
   left = found.characters.without(@characters(found.heading, found.title))
   if left.is_empty() { none } else { Finding { ..found, characters: left } }
+}
+
+// Whether each of the other's lines is here too, on any line, unless it's for another heading.
+spec fn Accepts.has_lines_of(self, other: Accepts, heading: Heading) -> Bool {
+  every line in other.lines {
+    (line.subject is :all(named) and named != heading)
+      or any own in @lines { own.subject == line.subject and own.members == line.members }
+  }
+}
+
+// What's left of a finding stays the same if lines are moved or repeated, or other headings
+// accepted.
+pub proof fn order_and_other_headings_are_ignored(one: Accepts, other: Accepts, found: Finding) {
+  require one.has_lines_of(other, found.heading) and other.has_lines_of(one, found.heading)
+  claim (one.left_of(found) is none) == (other.left_of(found) is none)
+  claim if one.left_of(found) is some(first) and other.left_of(found) is some(second) {
+    every code: Int {
+      first.characters.holds(code) == second.characters.holds(code)
+    }
+  }
+
+  prove one.has_alone(found.heading, found.title) == other.has_alone(found.heading, found.title)
+  prove every code: Int {
+    one.allows(found.heading, found.title, code) == other.allows(found.heading, found.title, code)
+  }
+
+  // If either leaves some characters, then the other leaves the first of them too.
+  prove if one.left_of(found) is some(left) and left.characters.ranges.first() is some(range) {
+    left.characters.holds(range.first) and other.left_of(found) is not none
+  }
+
+  prove if other.left_of(found) is some(left) and left.characters.ranges.first() is some(range) {
+    left.characters.holds(range.first) and one.left_of(found) is not none
+  }
+}
+
+// Of a finding under its heading, `accept all` leaves just the characters that are held back.
+pub proof fn heading_leaves_what_is_held_back(accepts: Accepts, found: Finding) {
+  require any line in accepts.lines { line.subject == :all(found.heading) and line.members is none }
+  claim if accepts.left_of(found) is some(left) { accepts.is_all_held_back(left) }
+  claim every code: Int {
+    if found.characters.holds(code) and accepts.holds_back(found.title, code) {
+      accepts.left_of(found) is some(left) and left.characters.holds(code)
+    }
+  }
 }
 
 pub spec fn is_about(line: AcceptLine, found: Finding) -> Bool {

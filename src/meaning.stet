@@ -120,6 +120,7 @@ pub spec fn is_read_from(line: AcceptLine, words: [Str], categories: Categories)
   split = words.find_where(word => word == "for") else words.size
   line.subject is :titled(title)
     and title == words[..split].join(" ")
+    and not words[..split].has("except")
     and if line.members is some(members) {
       split < words.size and every code: Int {
         covers(members.included, code) == includes(words[split..], "for", categories, code)
