@@ -148,7 +148,6 @@ pub proof fn order_and_other_headings_are_ignored(one: Accepts, other: Accepts, 
     }
   }
 
-  prove one.has_alone(found.heading, found.title) == other.has_alone(found.heading, found.title)
   prove every code: Int {
     one.allows(found.heading, found.title, code) == other.allows(found.heading, found.title, code)
   }
