@@ -4,6 +4,9 @@
 1. Should `accept all HEADING` also accept a character that another line holds back with `for except`?
    It's meant to accept every finding there, "whatever characters it lists", but rule 10 says that such
    a character is never accepted. For now rule 10 wins: that character alone is still reported.
+2. Does a spelling's example use a listed character that it leaves just as the keyword has it? Under NFC,
+   the keyword of é, q, U+0323 and U+0301 lists é, and swapping its marks keeps the é. For now that
+   doesn't count, so it's shown with U+0341.
 
 ## Rules that must always hold
 1. A table holds exactly the characters that my definitions allow.
