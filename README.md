@@ -131,49 +131,49 @@ Here's a round with my.tokens:
 
 ## What's proved, and what isn't
 
-Proved:
-- If a design can be read, each class's two tables have exactly the characters that its lines include
-  and don't exclude, apart from surrogates. A character that's named after an `except` is in no table
-  that the line is about, wherever the line stands in its class. This starts from the design's words
-  and the ranges that each one names. A category's are the ones that were loaded for it.
-- If a design can be read, no word on a `keywords` or `operators` line is one that a `start` line
-  reads as a range of several characters, and none on an `operators` line names a loaded category.
-- No two ranges of a table overlap or touch, and the JSON that's made from the tables reads back as
-  the same ranges.
-- The scanner's tokens are the longest matches, one after another, from the start of a text to its
-  end. Only spaces that no rule takes are left out. A tie goes to the rule that an overlap's example
-  favors, or else to the earlier rule, and a design's listed tokens come before its classes.
-- If a design can be read, none of its accept lines is lost or made up, and each has the heading, or
-  the title and the characters, that its words give. No title has a bare `except`.
-- Each finding that the searches return, and each character under it, is accepted by those lines or is
-  kept for the report. A finding keeps just the characters that aren't accepted, and one that's held
-  back never is.
-- Of a finding under its heading, `accept all` leaves just the characters that are held back.
-- Whether a given finding is kept, and with which characters, doesn't depend on the order of the accept
-  lines, on repeats, or on whether other headings are accepted.
-- A line counts as unused just if it's about none of the findings that it's compared with.
-- The lines that are chosen for `--accept` cover every problem that they're given, apart from what's
-  held back, and name only those problems and their characters.
+**"0 problems" isn't a proof.** That the searches miss nothing is only tested.
+
+Proved, for any design that can be read:
+- A class's tables have exactly the characters that its lines include and don't exclude, apart from
+  surrogates. An exclusion always wins, wherever in the class it is.
+- No two ranges of a table overlap or touch, and the tables' JSON reads back as the same ranges.
+- A word that a `start` line would read as a range of several characters is never taken for a keyword
+  or an operator, and a category's bare name is never taken for an operator.
+- The scanner takes one longest match after another, and skips only the spaces that no token takes.
+  In a tie, a listed token wins, and then the earlier class, unless an overlap's example names the
+  winner, as in `if <math> wins`.
+- No accept line is lost or made up. Each is read with the heading, or the title and the characters,
+  that you wrote, and no title has a bare `except`.
+
+Proved of each step in accepting. That the report puts these steps together rightly is only tested:
+- Whatever is found and isn't accepted, whether a finding or a character under it, is kept for the
+  report.
+- What's left of a finding is just its characters that aren't accepted. A character that's held back
+  is never accepted, and `accept all` accepts everything else under its heading.
+- Whether a finding is left, and with which characters, doesn't change if you move or repeat accept
+  lines, or accept another heading.
+- A line is unused exactly when "Accepting what you mean" says that it is.
+- The lines chosen for `--accept` cover every problem, apart from what's held back, and name only those
+  problems' titles and characters.
 
 Checked for every example as it's made, with a proof that no example can skip the check:
-- Its two readings differ, in their rules or their characters. A reading of one text is proved to be
-  the scanner's own.
+- Its two readings differ, in their kinds of token or in their characters. It's proved that each is
+  the scanner's own, unless it's marked "each alone".
 - A fusion's first reading has just the tokens that its title is made from. It's proved that its
   second text is those tokens with nothing between them.
 
 Only tested:
-- Splitting a design into words, the ranges that a word such as `a..z` names, the names of classes,
-  the text that each listed word stands for, and that a valid design can be read.
-- Python's answers, loading the categories from them, each finding's heading, the wording of titles,
-  the order of findings, handing the tables to the printer, and printing the report.
-- Handing the findings from one of those steps to the next, the counts and the exit code, that what
-  `--accept` prints reads back as the lines that were chosen, and that a finding's example is for a
-  character that's still listed.
-- That the searches return the same findings, with the same examples, whatever the order of the accept
-  lines, and whichever other headings are accepted.
-- That an "each alone" reading is the scanner's, that an example's second text is the normal form of
-  its first, and that two classes' overlap shows the readings of their two orders.
-- That the searches miss nothing, and that each listed character has its finding's problem. NOTES.md
+- **Reading a design:** splitting it into words, the characters that a word such as `a..z` or `Lu`
+  stands for, the text of each listed token, the names of classes, and that no valid design is refused.
+  The proofs above rely on these, and on Python's Unicode data.
+- **The report:** each finding's heading and title, their order, the counts, the exit code, and all
+  printing, including that the right tables are printed and that `--accept`'s lines can be read back.
+- **Examples:** that one is for a character that's still listed, that an "each alone" reading is the
+  scanner's, that a text shown as "after NFC" is really the normal form, and that two classes' overlap
+  shows what each order of the two would give.
+- **That accepting doesn't change what's found,** and that moving accept lines, or accepting another
+  heading, doesn't change an example.
+- **That the searches miss nothing,** and that each listed character has its finding's problem. NOTES.md
   says just what the searches try. On small designs, fusions are compared with trying every short
   pair and run, and normalization with trying every short token. On drawn designs, these scripts
   compare the built program with a separate model:
