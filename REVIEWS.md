@@ -46,3 +46,48 @@ These follow the rules as written, or need an unlikely design, but could hurt. T
 The limits that the owner has already settled are as README.md gives them: look-alikes, neighboring
 words, normalization across two tokens, and a fifth mark written first. Question 2 in NOTES.md only
 changes which true example is shown.
+
+## 2027-01-08, at d990842
+
+**No bug found.** This review looked where the one above didn't.
+
+### What was tried
+All of it was on the built program, and the model shares no code with the tests.
+- **Runs of three or more tokens,** on 1,500 drawn designs with listed tokens of up to six characters.
+  About 4,500 runs were reported. Each fuses and no shorter part does, and the model found no other. It
+  also checked the pairs, and the characters under two classes' fusion. It disagreed twice, and both
+  times the program was right, with a token longer than the model tries.
+- **Classes made from categories,** on 400 drawn designs with all three kinds of exclusion, in any
+  order: both printings of the tables, the examples' readings, and appending `--accept`'s lines. For
+  rule 8 in NOTES.md, each class with a `continue` table got 15,000 drawn tokens of up to eight
+  characters, whole or in parts. No broken token went unlisted.
+- **How it's started:** through a link, from PATH, with no environment, with PYTHONPATH set or a
+  unicodedata.py in the folder, without its .foreign folder, with each standard stream closed, and 32 at
+  once. Also a file name that isn't UTF-8, a UTF-16 design, and a pipe that stalls for 35 s.
+- **Designs like real languages':** Julia's, with 3,557 operators and then the lines that accept its
+  14,385 problems, and Agda's, where almost any character makes a name. Also emoji sequences, an operator
+  of 80 dots, and every control, format and space character as an operator. None took much over 3 s.
+
+### For the owner to decide
+These follow the rules as written, but could hurt. The likeliest is first.
+1. **Reserving an operator as NOTES.md advises hides its fusions.** Under NFC, take an operator class
+   with `start - >`. With `operators - > ->` it has two overlaps, and `-` then `>` can fuse. List those
+   as `keywords` to reserve them, and it has "0 problems", though they still fuse, since they're now
+   words. Likewise `keywords .` hides that `0` then `.` becomes the number `0.`. Should a keyword that
+   an operator class matches count as an operator, or the advice be to accept the overlap?
+2. **Accepting a character alone also hides that it splits a name.** Under NFKC, take a class with
+   `start L`, `continue L` and `except λ`, and `keywords λ`. The report says that `𝛌` becomes the keyword,
+   and README.md's sample line accepts that. It never says that the name `a𝛌b` becomes `a`, `λ`, `b`,
+   since a character that leaves a class isn't reported again inside it. Should a split have a finding?
+3. **An exclusion that misses is silent.** `start A..Z except N` keeps the letter N, since a bare `N` is
+   the numbers, and `start A..Z except L` gives an empty table and, under NFC, "0 problems".
+   `start α..ω except µ`, typed with the keyboard's micro sign, keeps the Greek μ. Should an exclusion
+   that removes nothing be listed, as an unused accept line is, and an empty class too?
+4. **A character's number, written another way, gives a false all-clear.** Under NFC,
+   `operators = U+2260` has a problem, but `operators = u+2260` has none, since that's a token of six
+   characters. The operator of `=` and U+0338 has two, but none if it's written `=U+0338`, or
+   `=\u{0338}` as reports print it. Should such words need quotes?
+5. **A longer operator that's only valid after normalization isn't reported.** Under NFC,
+   `operators = > ≠` is told that `=` and U+0338 become `≠`. But `operators = > ≠>` has "0 problems",
+   though `=`, U+0338 and `>` become `≠>`. NOTES.md has this limit, and README.md's list of what
+   "0 problems" leaves out doesn't. Should it be reported, or be added to that list?
