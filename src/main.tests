@@ -164,6 +164,19 @@ test "a category can be a keyword, and a category or a range can be in quotes" w
   })
 }
 
+test "double quotes or commas among listed tokens are refused" with scenarios {
+  options = each("", "--tables", "--accept")
+  spaces = "Separate tokens with spaces alone, or use single quotes for the text itself"
+  with_tool(() => {
+    expect run_command(options, input: "normalize NFC\n" + `operators "+" "=" "+="`)
+      == refusal(`line 2: "\"+\"" is in double quotes. ` + spaces)
+    expect run_command(options, input: "normalize NFC\noperators +, =, +=")
+      == refusal(`line 2: "+," ends with a comma. ` + spaces)
+    expect run_command(options, input: "normalize NFC\nkeywords if, then, else")
+      == refusal(`line 2: "if," ends with a comma. ` + spaces)
+  })
+}
+
 test "a wholly accepted finding is counted, and left out with its heading" with scenarios {
   design = "normalize NFC\noperators - > ->\naccept operator \"-\" then operator \">\" can fuse"
   stdout = "0 problems and 1 accepted, by Unicode {Ucd.version()} under NFC\n"
