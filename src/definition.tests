@@ -182,9 +182,8 @@ test "every category can be a keyword, but is only an operator in quotes" {
   }
 }
 
-// Every word of up to four of the pieces that ranges are made of.
-fn range_like_words() -> List<Text> {
-  pieces: List<Text> = ["'", ".", "..", "!", "←", "'a'", "U+3E"]
+// Every word of up to four of these pieces.
+fn words_from(pieces: List<Text>) -> List<Text> {
   var words = pieces
   for _ in 0..3 {
     words = pieces + words.flat_map(word => pieces.map(piece => word + piece))
@@ -197,7 +196,7 @@ test "a listed word needs quotes just if a start line takes it for several chara
   categories = Categories.load()
   directive = each("keywords", "operators")
   var refused = 0
-  for word in range_like_words() {
+  for word in words_from(["'", ".", "..", "!", "←", "'a'", "U+3E"]) {
     count = parse("word class n\nstart {word}", categories).classes()[0].1.start.count() catch _ {
       0
     }
@@ -218,6 +217,23 @@ test "a listed word needs quotes just if a start line takes it for several chara
   }
 
   expect refused > 20
+}
+
+test "a list's punctuation never becomes part of a token, and any other word is kept" {
+  categories = Categories.load()
+  directive = each("keywords", "operators")
+  words = words_from(["\"", ",", "'", "+", "λ"])
+  punctuated = Set.of(words.map(token => "\"{token}\"") + words.map(token => "{token},"))
+  for word in words {
+    outcome = listed_by("{directive} {word}", categories).join(" ") catch e { e.message }
+    if punctuated.has(word) {
+      expect outcome.starts_with(show.quoted(word.char_list())) and outcome.contains("spaces alone")
+    } else {
+      expect word == outcome or word == "'{outcome}'"
+    }
+
+    expect listed_by("{directive} '{word}'", categories) == [word]
+  }
 }
 
 fn accepts_in(lines: Str) -> List<AcceptLine> { design_of("keywords if / {lines}").accepts.lines }
