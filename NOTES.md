@@ -19,8 +19,8 @@
 7. A finding's example shows what its title says, and each character under it has that problem.
 8. If normalization breaks a token of one of my classes, one of its characters is listed under a
    change to valid text. A token that becomes a listed one is told of as a spelling.
-9. A range of several characters, or a category among my operators, is never taken for a token unless I
-   put the whole of it in quotes.
+9. None of these is ever taken for a token unless I put the whole of it in single quotes: a range of
+   several characters, a category among my operators, or text in double quotes or before a last comma.
 10. Nothing that I haven't accepted is ever hidden: each finding, and each character under it, is either
     accepted by my lines or still reported. A character after an `except` is never accepted under that
     line's title, even by `accept all`.

@@ -39,6 +39,8 @@ closed pipe), and otherwise 0. In the JSON, a range is `[first, last]`, with bot
 - `keywords` and `operators` list exact tokens. Both refuse a range of several characters (`←..↔`),
   and `operators` refuses a category (`Sm`). Use a class for a set of characters, or single quotes
   for the text itself (`'<..>'`, `'Sm'`). On these lines, `except` is a token like any other.
+- Separate listed tokens with spaces alone. A word in double quotes (`"+"`), or one that ends with a
+  comma (`if,`), is refused unless it's wholly in single quotes (`'+,'`). `""` and `,` need none.
 - Any kind of line may be repeated.
 - `normalize` takes any of NFC, NFD, NFKC and NFKD. The default is to check NFC and NFKC.
 

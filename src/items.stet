@@ -10,7 +10,12 @@ pub table BadItem  | message: Str {
   too_high         | "is past U+10FFFF"
   backward         | "ends before it starts"
   bare_space       | "has an unusual space. Use a plain one, or single quotes if it's meant"
+  double_quoted    | "is in double quotes. {spaces_or_quotes}"
+  trailing_comma   | "ends with a comma. {spaces_or_quotes}"
 }
+
+const spaces_or_quotes =
+  "Separate tokens with spaces alone, or use single quotes for the text itself"
 
 pub fn parse(word: Str, categories: Categories) -> List<Range> {
   claim if categories.get(word) is some(members) { succeeds and result == members.ranges }
@@ -39,15 +44,22 @@ fn parse_range(word: Str) -> Range {
 
 // A keyword or an operator is bare, in quotes, or the number of its one character.
 pub fn parse_spelling(word: Str) -> Spelling {
+  if is_enclosed(word, "'") { return word[1..word.size - 1].char_list() }
+  if is_enclosed(word, "\"") { fail BadItem.double_quoted }
+  if word.size > 1 and word.ends_with(",") { fail BadItem.trailing_comma }
+
   if word.starts_with("U+") {
     (code, rest) = leading_code(word)
     if not rest.is_empty() { fail BadItem.not_one_char }
     return [Char.of(u32(code)) else fail BadItem.not_one_char]
   }
 
-  is_quoted = word.size > 2 and word.starts_with("'") and word.ends_with("'")
-  if not is_quoted and word.char_list().any(char => char.is_space()) { fail BadItem.bare_space }
-  (if is_quoted { word[1..word.size - 1] } else { word }).char_list()
+  if word.char_list().any(char => char.is_space()) { fail BadItem.bare_space }
+  word.char_list()
+}
+
+fn is_enclosed(word: Str, quote: Str) -> Bool {
+  word.size > 2 and word.starts_with(quote) and word.ends_with(quote)
 }
 
 // A line is split at every space, so ' ' would be read as two apostrophes, even at a range's end.
