@@ -177,6 +177,41 @@ test "double quotes or commas among listed tokens are refused" with scenarios {
   })
 }
 
+test "a character's number that's written another way is refused" with scenarios {
+  problem = "isn't one character's number, like U+2260. "
+    + "Write that form, or the characters themselves, or use single quotes for the text itself"
+  with_tool(() => {
+    expect run_command("", input: "normalize NFC\noperators = u+2260")
+      == refusal(`line 2: "u+2260" ` + problem)
+    expect run_command("", input: "normalize NFC\noperators =U+0338")
+      == refusal(`line 2: "=U+0338" ` + problem)
+    expect run_command("", input: "normalize NFC\noperators = U+2260\n" + `operators <\u{0338}`)
+      == refusal(`line 3: "<\\u{0338}" ` + problem)
+  })
+}
+
+test "any listed word that isn't refused is one token" with scenarios {
+  input = "normalize NFC\n" + `operators + , '+,' ,@ "" '"x"' \uplus 'u+2260' 0x2260 U+2192`
+  stdout = """
+    2 problems, by Unicode {Ucd.version()} under NFC
+
+    == Fusions ==
+
+    operator "+" then operator "," can fuse
+      apart     "+ ,"  reads as  operator "+", operator ","
+      together  "+,"   reads as  operator "+,"
+
+    operator "+" then operator ",@" can fuse
+      apart     "+ ,@"  reads as  operator "+", operator ",@"
+      together  "+,@"   reads as  operator "+,", stray "@"
+
+    """
+
+  with_tool(() => {
+    expect run_command("", input: input) == CommandResult { exit_code: 1, stdout }
+  })
+}
+
 test "a wholly accepted finding is counted, and left out with its heading" with scenarios {
   design = "normalize NFC\noperators - > ->\naccept operator \"-\" then operator \">\" can fuse"
   stdout = "0 problems and 1 accepted, by Unicode {Ucd.version()} under NFC\n"
