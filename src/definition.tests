@@ -236,6 +236,42 @@ test "a list's punctuation never becomes part of a token, and any other word is 
   }
 }
 
+// The ways that designs, reports and programming languages write a character's number.
+fn notations_of(char: Char) -> List<Text> {
+  numbers = [1, 4, 8].map(width => Int(char).hex(width))
+  (numbers + numbers.map(hex => hex.upper_ascii())).flat_map(hex => {
+    forms: List<Text> = ["U+{hex}", "u+{hex}", "\\U{hex}", "\\u{hex}", "\\u\{{hex}}"]
+    forms
+  })
+}
+
+test "a number is read as its character or refused, wherever it is in a listed word" {
+  categories = Categories.load()
+  directive = each("keywords", "operators")
+  for char in "\0\t=éñ\u{338}≠\u{A7FF}𝛌\u{10FFFF}".chars {
+    for number in notations_of(char) {
+      for before in ["=", "", "λ", "'", "U+", "u+", `\`, `\u`, `\u{`, number] {
+        for after in ["", "=", "λ", number] {
+          word = "{before}{number}{after}"
+          outcome = listed_by("{directive} {word}", categories).join(" ") catch e { e.message }
+          if word == number and word.starts_with("U+") {
+            expect outcome == "{char}"
+          } else {
+            expect outcome.contains("Write that form, or the characters themselves")
+          }
+
+          expect listed_by("{directive} '{word}'", categories) == [word]
+        }
+      }
+    }
+  }
+}
+
+test "a word with no hex digit straight after a number's prefix is listed as it is" {
+  words = `u+ \u \U \u{ \u{} \uplus menu+ =U+g u++1 \U{41} u41 \x41 0x2260 u+０ +,=`
+  expect listed_by("{each("keywords", "operators")} {words}", Categories.load()).join(" ") == words
+}
+
 fn accepts_in(lines: Str) -> List<AcceptLine> { design_of("keywords if / {lines}").accepts.lines }
 
 test "an accept line has a title, which is its words before a bare `for`" {
