@@ -20,7 +20,8 @@
 8. If normalization breaks a token of one of my classes, one of its characters is listed under a
    change to valid text. A token that becomes a listed one is told of as a spelling.
 9. None of these is ever taken for a token unless I put the whole of it in single quotes: a range of
-   several characters, a category among my operators, or text in double quotes or before a last comma.
+   several characters, a category among my operators, text in double quotes or before a last comma, or a
+   word with a character's number in it. Only a lone number like `U+2260` stands for its character.
 10. Nothing that I haven't accepted is ever hidden: each finding, and each character under it, is either
     accepted by my lines or still reported. A character after an `except` is never accepted under that
     line's title, even by `accept all`.
@@ -38,7 +39,7 @@
 - A design's lines end with LF or CR LF. Any other line end inside a line is refused, even in a comment,
   and so is an unusual space, such as U+00A0, that's outside quotes and comments.
 - A class needs a `start` line, but exclusions may leave its table empty.
-- A token can't be listed twice. One of a single character may be listed by number, as `U+2264`.
+- A token can't be listed twice. A listed word that begins with `U+` has to be one character's number.
 - A listed word that's both a range and in quotes, such as `'a'..'f'`, is refused as a range. One more
   pair of quotes lists it.
 - A space that no class takes separates tokens. Tabs and line ends are like any other character.

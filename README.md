@@ -41,6 +41,11 @@ closed pipe), and otherwise 0. In the JSON, a range is `[first, last]`, with bot
   for the text itself (`'<..>'`, `'Sm'`). On these lines, `except` is a token like any other.
 - Separate listed tokens with spaces alone. A word in double quotes (`"+"`), or one that ends with a
   comma (`if,`), is refused unless it's wholly in single quotes (`'+,'`). `""` and `,` need none.
+- A listed token of one character may be given by its number, like `U+2260`. Any other word with `U+`,
+  `u+`, `\U`, `\u` or `\u{` directly before a hex digit is refused unless it's wholly in single quotes.
+  So write a longer token's characters themselves.
+- Apart from such a number, and single quotes around a word, **any listed word that isn't refused is
+  one token as written,** even `0x2260` or `+,=`.
 - Any kind of line may be repeated.
 - `normalize` takes any of NFC, NFD, NFKC and NFKD. The default is to check NFC and NFKC.
 

@@ -208,7 +208,7 @@ test "a listed word needs quotes just if a start line takes it for several chara
       refused += 1
     } else if word == "U+3E" {
       expect listed_by("{directive} {word}", categories) == [">"]
-    } else if word.starts_with("U+") {
+    } else if word.contains("U+") and not (word.starts_with("'") and word.ends_with("'")) {
       expect parse("{directive} {word}", categories) fails Mistake { .. }
     } else {
       expect listed_by("{directive} {word}", categories) is [text]

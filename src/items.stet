@@ -6,13 +6,16 @@ import ./ucd { Categories }
 pub table BadItem  | message: Str {
   unknown_category | "isn't a general category. For the letter itself, use quotes, as in 'A'"
   malformed        | "isn't a category, a character or a range, such as Lu, U+03BB or a..z"
-  not_one_char     | "isn't one character's number. For the text itself, use single quotes"
+  not_one_char     | "isn't one character's number, like U+2260. {number_or_quotes}"
   too_high         | "is past U+10FFFF"
   backward         | "ends before it starts"
   bare_space       | "has an unusual space. Use a plain one, or single quotes if it's meant"
   double_quoted    | "is in double quotes. {spaces_or_quotes}"
   trailing_comma   | "ends with a comma. {spaces_or_quotes}"
 }
+
+const number_or_quotes =
+  "Write that form, or the characters themselves, or use single quotes for the text itself"
 
 const spaces_or_quotes =
   "Separate tokens with spaces alone, or use single quotes for the text itself"
@@ -47,19 +50,28 @@ pub fn parse_spelling(word: Str) -> Spelling {
   if is_enclosed(word, "'") { return word[1..word.size - 1].char_list() }
   if is_enclosed(word, "\"") { fail BadItem.double_quoted }
   if word.size > 1 and word.ends_with(",") { fail BadItem.trailing_comma }
-
-  if word.starts_with("U+") {
-    (code, rest) = leading_code(word)
-    if not rest.is_empty() { fail BadItem.not_one_char }
-    return [Char.of(u32(code)) else fail BadItem.not_one_char]
-  }
-
+  if has_number(word) { return [numbered_char(word) else fail BadItem.not_one_char] }
+  if word.starts_with("U+") { fail BadItem.malformed }
   if word.char_list().any(char => char.is_space()) { fail BadItem.bare_space }
   word.char_list()
 }
 
 fn is_enclosed(word: Str, quote: Str) -> Bool {
   word.size > 2 and word.starts_with(quote) and word.ends_with(quote)
+}
+
+// Whether any part of the word looks like a character's number, as a design, a report or a
+// programming language would write it.
+fn has_number(word: Str) -> Bool {
+  ["U+", "u+", `\U`, `\u`, `\u{`].any(prefix => {
+    word.split_text(prefix).list()[1..].any(after => after.skip(0, hex_digits) > 0)
+  })
+}
+
+// Returns none unless the whole word is one character's number, like U+2260.
+fn numbered_char(word: Str) -> Char? {
+  (code, rest) = leading_code(word) catch _ { return none }
+  if word.starts_with("U+") and rest.is_empty() { Char.of(u32(code)) } else { none }
 }
 
 // A line is split at every space, so ' ' would be read as two apostrophes, even at a range's end.

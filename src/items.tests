@@ -27,5 +27,6 @@ test "mistakes are refused" {
 test "a listed token may be given by its number" {
   expect parse_spelling(each("≤", "'≤'", "U+2264")) == ['≤']
   expect parse_spelling("'U+1'") == ['U', '+', '1']
-  expect parse_spelling(each("U+D800", "U+41..U+5A")) fails :not_one_char
+  expect parse_spelling(each("U+D800", "U+41..U+5A", "U+110000", "U+000000041")) fails :not_one_char
+  expect parse_spelling(each("U+", "U+x")) fails :malformed
 }
