@@ -111,6 +111,57 @@ test "a keyword that starts no name is safe before one" with scenarios {
   })
 }
 
+test "an operator that's reserved as a keyword still fuses" with scenarios {
+  input = "normalize NFC\noperator class op\nstart - > !\nkeywords - > -> set set! !"
+  stdout = """
+    2 problems, by Unicode {Ucd.version()} under NFC
+
+    == Fusions ==
+
+    keyword "-" then keyword ">" can fuse
+      apart     "- >"  reads as  keyword "-", keyword ">"
+      together  "->"   reads as  keyword "->"
+
+    a keyword then keyword "!" can fuse
+      apart     "set !"  reads as  keyword "set", keyword "!"
+      together  "set!"   reads as  keyword "set!"
+
+    <op> start: 3 characters in 3 ranges
+      0021 002D 003E
+
+    """
+
+  with_tool(() => {
+    expect run_command("", input: input) == CommandResult { exit_code: 1, stdout }
+  })
+}
+
+test "a reserved operator's fusion comes before those of words" with scenarios {
+  input = """
+    normalize NFC
+    word class number
+      start 0..9
+      continue 0..9 .
+    operator class op
+      start . +
+    word class name
+      start a..z λ
+      continue a..z
+    keywords λ .
+    """
+
+  stdout = """
+
+    accept <number> then keyword "." can fuse
+    accept keyword "λ" then <name> can fuse
+
+    """
+
+  with_tool(() => {
+    expect run_command("--accept", input: input) == CommandResult { stdout }
+  })
+}
+
 test "--all lists the characters that a long list leaves out" with scenarios {
   input = "word class a\nstart a c e g i k m\nword class b\nstart a..z\nnormalize NFC"
   listed = "  7 characters: 0061 0063 0065 0067 0069 006B"
