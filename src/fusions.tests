@@ -95,6 +95,12 @@ test "a keyword of one character is still just a keyword in a fusion with an ope
   ]
 }
 
+test "a keyword is still a word unless an operator class matches all of it" {
+  class = each("word class w / start - / continue a", "operator class op / start -")
+  expect fusions_in("keywords -a b -ab / {class}").is_empty()
+  expect fusions_in("word class number / start 0..9 / continue 0..9 . / keywords .").is_empty()
+}
+
 test "one character is one code point" {
   expect fusions_in("keywords e\u{301} 𝛌 / word class name / start L / continue L Mn")
     == [`keyword "𝛌" then <name> can fuse: "𝛌 a" "𝛌a"`]
@@ -154,6 +160,18 @@ fn design_from(sketches: [Sketch]) -> Design {
   Design { rules: listed + classes, forms: [] }
 }
 
+// The rules that the design would have if each keyword that an operator class reads as one token
+// were listed as an operator. The tests below judge a design's fusions by these.
+fn unreserved(design: Design) -> List<Rule> {
+  classes = design.rules.filter(rule => rule.role == :operator and rule.pattern is :class(_))
+  design.rules.map(rule => {
+    is_reserved = rule.pattern is :listed(text)
+      and scanner.scan(classes, none, text) is [Token { rule: some(_), chars }]
+      and chars == text
+    if is_reserved { Rule { ..rule, role: :operator } } else { rule }
+  })
+}
+
 fn short_tokens(rules: [Rule]) -> List<Token> {
   var tokens = List<Token>(), texts: List<List<Char>> = [[]]
   for _ in 0..4 {
@@ -202,7 +220,7 @@ fn is_written_together(rules: [Rule], run: [Token]) -> Bool {
 test "every pair that fuses is found, and every one that's found fuses" (sketches: Sketches) {
   set_time_limit(120s)
   design = design_from(sketches)
-  rules = design.rules
+  rules = unreserved(design)
   var reported = Set<(Text, Text)>()
   for found in findings(design) {
     apart = found.example.first.tokens
@@ -281,7 +299,7 @@ test "the longer runs that are found are those that trying every short run finds
   var sizes = List<Int>()
   for seed in 0..400 {
     design = design_with_long_tokens(u64(seed))
-    rules = design.rules
+    rules = unreserved(design)
     found = findings(design).map(each => each.example.first.tokens)
     expect found.all(run => is_worth_telling(rules, run))
 
@@ -302,7 +320,7 @@ test "the words that fuse come last, in the order of their rules, each with a sh
   var total = 0
   for seed in 0..800 {
     design = design_with_long_tokens(u64(seed))
-    rules = design.rules
+    rules = unreserved(design)
     var expected = short_misread_runs(rules)
       .filter(run => is_written_together(rules, run) and not has_operator(rules, run))
       .sorted_by(run => (run.map(token => token.rule else panic("a stray")), size_of(run)))
@@ -322,4 +340,24 @@ test "the words that fuse come last, in the order of their rules, each with a sh
   }
 
   expect total > 50
+}
+
+test "reserving operators as keywords changes only what their fusions call them" {
+  var renamed = 0
+  for seed in 0..2000 {
+    design = design_with_long_tokens(u64(seed))
+    as_operators = Design { ..design, rules: unreserved(design) }
+    var expected = findings(as_operators)
+    for edit found in expected {
+      for at, rule in as_operators.rules {
+        title = found.title.replace(rule.title(), design.rules[at].title())
+        if title != found.title { renamed += 1 }
+        found.title = title
+      }
+    }
+
+    expect findings(design) == expected
+  }
+
+  expect renamed > 1000
 }

@@ -106,6 +106,13 @@ class Design:
                 kinds.append(kind)
         return kinds
 
+    def is_listed_operator(self, text):
+        """Whether it counts as one under Fusions, as does a keyword that an operator class matches."""
+        return text in self.listed and any(self.roles[kind] == "operator" for kind in self.kinds_of(text))
+
+    def is_word(self, kind, text):
+        return self.roles[kind] == "word" and not self.is_listed_operator(text)
+
     def scan(self, text, favorite=None):
         tokens = []
         while text:

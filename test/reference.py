@@ -27,16 +27,23 @@ def check_tables(design, report):
             assert parse_ranges(printed[1] if printed else "") == ranges
 
 
+def are_words(design, tokens):
+    return all(design.is_word(*token) for token in tokens)
+
+
 def is_short_keyword_then_word(design, tokens):
     (kind, text), (next_kind, _), *others = tokens
-    is_word_class = next_kind in design.classes and design.roles[next_kind] == "word"
-    return kind == "keyword" and len(text) == 1 and is_word_class and not others
+    is_short_keyword = kind == "keyword" and len(text) == 1
+    return is_short_keyword and next_kind in design.classes and are_words(design, tokens) and not others
 
 
 def fusion_title(design, tokens):
     if is_short_keyword_then_word(design, tokens):
         return f"keyword {tokens[0][1]} then {tokens[1][0]} can fuse"
-    names = [{"keyword": "a keyword", "operator": f"operator {text}"}.get(kind, kind) for kind, text in tokens]
+    names = [
+        f"{kind} {text}" if design.is_listed_operator(text) else "a keyword" if kind == "keyword" else kind
+        for kind, text in tokens
+    ]
     return " then ".join(names) + " can fuse"
 
 
@@ -95,14 +102,13 @@ def check_pairs(design, findings):
     reported = {unquote_all(found.title): found.chars for found in findings if found.section == "Fusions"}
     swallowed = {title: set() for title in reported}
     for left, right in product(sample_tokens(design), repeat=2):
-        are_words = design.roles[left[0]] == design.roles[right[0]] == "word"
-        if are_words and not is_short_keyword_then_word(design, [left, right]):
+        if are_words(design, [left, right]) and not is_short_keyword_then_word(design, [left, right]):
             continue
         if design.scan(left[1] + right[1]) == [left, right]:
             continue
 
         # A class that runs on from a listed operator stands for it.
-        longer = design.kinds_of(left[1] + right[1][0])[:1] if left[0] == "operator" else []
+        longer = design.kinds_of(left[1] + right[1][0])[:1] if design.is_listed_operator(left[1]) else []
         lefts = [left] + [(kind, "") for kind in longer if kind in design.classes]
         assert any(fusion_title(design, [each, right]) in reported for each in lefts), (left, right)
         if left[0] in design.classes and right[0] in design.classes:
