@@ -30,6 +30,8 @@
 12. A finding's example is for a character that's still listed, if it lists any.
 13. Accepting changes no other finding and no table. Accepting a heading changes nothing under any other.
 14. The order of my accept lines never changes which problems I'm shown.
+15. Reserving an operator class's token as a keyword never hides a fusion that listing it as an operator
+    would show.
 
 ## Other rules
 - The Unicode version is that of the Python that the program was built with. Each report names it.
@@ -63,6 +65,7 @@
   them as written. Marks are tried in every order in which none is moved ahead of more than three.
 - A spelling's example uses a listed character if it has it more often than the token does, or has it
   in parts that normalization changes. That comes before being valid text, and before being short.
+- In these rules for fusions, a reserved operator is a listed operator and not a keyword.
 - There's one fusion finding for each two rules. Beside an operator, all keywords count as one rule,
   and a class that swallows a neighbor stands for the listed operators that it matches.
 - A keyword of one code point has a finding of its own for each word class that fuses after it. These

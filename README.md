@@ -60,6 +60,8 @@ character that begins no token is a *stray*, and makes the text invalid.
   characters, its example uses one.
 - **Fusions:** neighbors that are misread without a space, where at least one is an operator, or
   where a keyword of one character (one code point) comes before a word class's token, as in `λx`.
+  Here a keyword whose whole text an operator class matches counts as a listed operator, though it's
+  still called a keyword, as in `keyword "-" then keyword ">" can fuse`.
 
 For example, the design above gives:
 
@@ -125,10 +127,11 @@ Here's a round with my.tokens:
 
 - **What you've accepted.** A title alone also accepts the characters that a later edit adds to it,
   and `accept all` the findings too.
-- **Most neighboring words.** A word is a keyword or a word class's token. Words alone are only
-  reported where a keyword of one character fuses with the class's token after it. So these aren't:
-  a longer keyword then a word (`let` `x`), a class's token then a word (`x` `λ`, `x` `1`), two
-  keywords (`λ` `in`), and three or more words that only fuse all together.
+- **Most neighboring words.** A word is a word class's token, or any keyword that no operator class
+  matches in full, even `.`. Words alone are only reported where a keyword of one character fuses with
+  the class's token after it. So these aren't: a longer keyword then a word (`let` `x`), a class's
+  token then a word (`x` `λ`, `x` `1`, `0` `.`), two keywords (`λ` `in`), and three or more words that
+  only fuse all together.
 - **Look-alikes,** such as Greek ο for Latin o, aren't found.
 - **Normalization across neighboring tokens** isn't tried, beyond a character that follows a class's
   start. If a token can begin with a mark, `<=` then U+0338 can become `<≠` unreported, and marks can

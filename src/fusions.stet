@@ -10,8 +10,10 @@ import ./show
 pub fn find(design: Design, automaton: Automaton) -> List<Finding> {
   claim every found in result { shows_its_title(design.rules, found) }
 
-  var runs = pairs(design, automaton) + longer_runs(design, automaton).map(tokens => Run { tokens })
-  runs.sort_by(run => are_all_words(design.rules, run.tokens))  // Those with an operator go first.
+  counted = Design { ..design, rules: design.rules.map(rule => as_counted(design.rules, rule)) }
+  var runs =
+    pairs(counted, automaton) + longer_runs(counted, automaton).map(tokens => Run { tokens })
+  runs.sort_by(run => are_all_words(counted.rules, run.tokens))  // Those with an operator go first.
   runs.map(run => {
     characters = automaton.alphabet.members(Set.of(run.swallowed.keys()))
     wanted = design.accepts.to_show(:fusions, title_of(design.rules, run.tokens), characters)
@@ -26,6 +28,22 @@ pub spec fn shows_its_title(rules: [Rule], found: Finding) -> Bool {
   found.title == title_of(rules, apart)
     and found.example.second.probe.texts is [together]
     and together == scanner.joined(apart)
+}
+
+// A keyword that an operator class matches is written without spaces like that class's other
+// tokens. So it counts as a listed operator here, though titles and readings still call it a
+// keyword.
+fn as_counted(rules: [Rule], rule: Rule) -> Rule {
+  if rule.role == :operator { return rule }
+
+  :listed(spelling) = rule.pattern else return rule
+  is_reserved = rules.any(other => {
+    is_class(other)
+      and other.role == :operator
+      and scanner.match_size(other.pattern, spelling) == spelling.size
+  })
+
+  if is_reserved { Rule { ..rule, role: :operator } } else { rule }
 }
 
 // For two classes, `swallowed` has the stand-ins of the characters that can begin the second token
@@ -209,9 +227,12 @@ fn separated(rules: [Rule], tokens: [Token]) -> Probe {
 }
 
 fn title_of(rules: [Rule], tokens: [Token]) -> Text {
-  groups_keywords = not are_all_words(rules, tokens)
-  titles = rules_of(rules, tokens)
-    .map(rule => if groups_keywords and is_keyword(rule) { "a keyword" } else { rule.title() })
+  named = rules_of(rules, tokens)
+  groups_keywords = named.any(rule => as_counted(rules, rule).role == :operator)
+  titles = named.map(rule => {
+    if groups_keywords and is_keyword(as_counted(rules, rule)) { "a keyword" } else { rule.title() }
+  })
+
   "{titles.join(" then ")} can fuse"
 }
 
