@@ -360,6 +360,56 @@ test "an `except` with no `for` before it is refused" with scenarios {
   })
 }
 
+test "`for except` accepts all but the characters after it" with scenarios {
+  input = """
+    normalize NFC
+    word class name
+      start a..z ∂ ∞
+      continue a..z
+    operator class math
+      start ∂ ∞ ∑
+    operators + = +=
+    accept <name> and <math> start with the same characters for except ∞
+    accept operator "+" then operator "=" can fuse for except ∞
+    """
+
+  stdout = """
+    2 problems and 0 accepted, by Unicode {Ucd.version()} under NFC
+
+    == Overlaps ==
+
+    <name> and <math> start with the same characters
+      1 character: 221E
+      if <name> wins  "∞"  reads as  <name> "∞"
+      if <math> wins  "∞"  reads as  <math> "∞"
+      U+221E is INFINITY
+
+    == Fusions ==
+
+    operator "+" then operator "=" can fuse
+      apart     "+ ="  reads as  operator "+", operator "="
+      together  "+="   reads as  operator "+="
+
+    == Unused accept lines ==
+
+    line 9: operator "+" then operator "=" can fuse
+
+    <name> start: 28 characters in 3 ranges
+      0061..007A 2202 221E
+
+    <name> continue: 26 characters in 1 range
+      0061..007A
+
+    <math> start: 3 characters in 3 ranges
+      2202 2211 221E
+
+    """
+
+  with_tool(() => {
+    expect run_command("", input: input) == CommandResult { exit_code: 1, stdout }
+  })
+}
+
 test "a change and a spelling show only what's left over" with scenarios {
   input = """
     normalize NFKC
