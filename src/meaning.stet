@@ -1,7 +1,7 @@
 // What a design's lines mean, in README.md's terms. The reader in definition.stet is proved against
 // this. A line is a list of words, and a table is named by its directive, "start" or "continue".
 import ./accepts { AcceptLine }
-import ./charset { CharSet, covers }
+import ./charset { CharSet, covers, last_code }
 import ./design { Rule }
 import ./items
 import ./ucd { Categories }
@@ -108,7 +108,7 @@ pub spec fn lists_a_set(words: [Str], categories: Categories) -> Bool {
 }
 
 // Whether the line is what these words after `accept` say. What follows `for` is like a table's
-// line.
+// line, but with nothing between `for` and `except`, it includes everything.
 pub spec fn is_read_from(line: AcceptLine, words: [Str], categories: Categories) -> Bool {
   if words is ["all", ..] {
     return words is [_, label]
@@ -123,12 +123,17 @@ pub spec fn is_read_from(line: AcceptLine, words: [Str], categories: Categories)
     and not words[..split].has("except")
     and if line.members is some(members) {
       split < words.size and every code: Int {
-        covers(members.included, code) == includes(words[split..], "for", categories, code)
+        covers(members.included, code) == is_given(words[split..], categories, code)
           and covers(members.excluded, code) == excludes(words[split..], "for", categories, code)
       }
     } else {
       split == words.size
     }
+}
+
+spec fn is_given(words: [Str], categories: Categories, code: Int) -> Bool {
+  if words is ["for", "except", ..] { return 0 <= code <= last_code }
+  includes(words, "for", categories, code)
 }
 
 // No accept line is made up or misread, and none of those among the first `end` lines is lost.

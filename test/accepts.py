@@ -12,6 +12,7 @@ from reference import check_example
 
 # `given` is None if the line has no `for`. An `accept all` line's `title` is like "all Fusions".
 Line = namedtuple("Line", "text title given held")
+EVERY_CHAR = set(map(chr, codes_of(["U+0000..U+10FFFF"])))
 
 
 def draw_items(rng, chars):
@@ -29,7 +30,8 @@ def draw_line(rng, found):
     if rng.randrange(5) == 0 or not given + held:
         return Line(" ".join(words), title, None, set())
     words += ["for", *given, *(["except", *held] if held else [])]
-    return Line(rng.choice([" ", "\t "]).join(words), title, *(set(map(chr, codes_of(each))) for each in (given, held)))
+    given_chars, held_chars = (set(map(chr, codes_of(each))) for each in (given, held))
+    return Line(rng.choice([" ", "\t "]).join(words), title, given_chars if given else EVERY_CHAR, held_chars)
 
 
 def with_text(design, text):
@@ -51,7 +53,7 @@ def left_of(found, lines):
     own = [line for line in lines if names(line, found)]
     if not found.chars:
         return None if any(line.given is None for line in own) else set()
-    accepted = set().union(*(found.chars if line.given is None else line.given for line in own))
+    accepted = set().union(*(found.chars if line.given is None else found.chars & line.given for line in own))
     return found.chars - (accepted - held_back(found.title, own)) or None
 
 
