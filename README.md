@@ -83,7 +83,8 @@ For example, the design above gives:
 - `accept all` takes Overlaps, Normalization, Spellings or Fusions, and accepts every finding under
   that heading. **It also accepts what later edits add under its heading,** so you won't hear of that.
 - Lines add up, but a character after `for … except` is held back: no line accepts it under that
-  title, not even `accept all`. An `except` with no `for` before it is refused: write `for except`.
+  title, not even `accept all`. `for except ∞` accepts all but ∞, just as
+  `for U+0000..U+10FFFF except ∞` does. An `except` with no `for` before it is refused.
 - A wholly accepted finding is only counted. One with characters left over is still a problem. It lists
   just those, and its example is for one of them.
 - A line is listed as unused, which isn't a problem, if no finding has its title, or if its `for` names

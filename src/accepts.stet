@@ -1,5 +1,5 @@
 // A design's accept lines, which name the findings that its author means.
-import ./charset { CharSet, Range, covers, last_code }
+import ./charset { CharSet, Range, covers, every_code, last_code }
 import ./design { Members }
 import ./finding { Finding, Heading }
 
@@ -23,7 +23,7 @@ spec fn AcceptLine.names(self, heading: Heading, title: Str) -> Bool {
 
 // A line with no `for` stands for every character.
 fn AcceptLine.included(self) -> List<Range> {
-  if @members is some(members) { members.included } else { [Range { first: 0, last: last_code }] }
+  if @members is some(members) { members.included } else { [every_code] }
 }
 
 fn AcceptLine.excluded(self) -> List<Range> {

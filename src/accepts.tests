@@ -55,7 +55,7 @@ test "a heading accepts its findings, whatever characters they list, and no othe
 }
 
 test "a heading doesn't accept a character that's held back, in whatever order" {
-  (holding, all) = ("accept T for except b", "accept all Overlaps")
+  (holding, all) = ("accept T for {each("", "b")} except b", "accept all Overlaps")
   accepts = accepts_of(each("{holding} / {all}", "{all} / {holding}"))
   expect accepts.left_of(finding_of("T", "abc")) == finding_of("T", "b")
   expect accepts.left_of(each(finding_of("U", "abc"), finding_of("T", ""))) is none

@@ -7,6 +7,8 @@ pub type Code = Int where 0 <= it <= last_code
 // Both ends are included.
 pub data Range { first: Code, last: Code } where first <= last
 
+pub const every_code = Range { first: 0, last: last_code }
+
 pub spec fn covers(ranges: [Range], code: Int) -> Bool {
   any range in ranges { range.first <= code <= range.last }
 }

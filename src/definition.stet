@@ -3,7 +3,7 @@ part proofs/definition
 
 import unicode
 import ./accepts { AcceptLine, Accepts }
-import ./charset { Range, covers }
+import ./charset { Range, covers, every_code }
 import ./design { Class, Design, Members, Role, Rule, Spelling }
 import ./finding { Heading }
 import ./items
@@ -256,7 +256,7 @@ fn members_for(words: [Str], categories: Categories) -> Members {
   if words.is_empty() { fail bad_word("for", "has nothing after it") }
   if items.has_split_char(words) { fail BadLine { message: split_quotes } }
 
-  var members = Members {}
+  var members = Members { included: if words[0] == "except" { [every_code] } else { [] } }
   add_to_table(edit members, words, categories)
   members
 }

@@ -285,7 +285,7 @@ test "an accept line has a title, which is its words before a bare `for`" {
 }
 
 test "the characters after `for` are read, or refused, as on a start line" {
-  words = each("Lm U+1D6CC..U+1D6CD except ⁿ", "'#' 'A'", "except a", "Cs")
+  words = each("Lm U+1D6CC..U+1D6CD except ⁿ", "'#' 'A'", "Cs except a", "Cs")
   [line] = accepts_in("accept T for {words}") else panic("expected one line")
   expect line.subject == :titled("T")
   expect line.members?.expand() == first_class("word class n / start {words} / start Cs").start
@@ -304,6 +304,17 @@ test "the characters after `for` are read, or refused, as on a start line" {
   )
   expect mistake_in("keywords if / accept T for {bad}") == mistake_in("word class n / start {bad}")
   expect mistake_in("keywords if / accept T for {bad}").starts_with("2: ")
+}
+
+test "with nothing between `for` and `except`, an accept line has every character" {
+  held = each("∞", "L 0..9", "U+0..U+10FFFF")
+  expect accepts_in("accept T for except {held}")
+    == accepts_in("accept T for U+0000..U+10FFFF except {held}")
+}
+
+test "with nothing before its `except`, a table's line adds no character" {
+  class = first_class("word class n / start a b / start except a / continue except a")
+  expect class.start == set_of("b") and class.rest.is_empty()
 }
 
 test "a mistake in an accept line is reported with its line" {
