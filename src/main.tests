@@ -550,6 +550,46 @@ test "unused lines come before the tables, and aren't problems" with scenarios {
   })
 }
 
+test "an exclusion that removes nothing is listed, and isn't a problem" with scenarios {
+  input = """
+    normalize NFC
+    word class name
+      start A..D \u{3BC} except N _ U+0044
+      continue a..z _
+      except \u{B5} _ 0..9 'D'
+    accept all Fusions
+    """
+
+  stdout = """
+    0 problems and 0 accepted, by Unicode {Ucd.version()} under NFC
+
+    == Unused exclusions ==
+
+    line 3: N (a category)
+    line 3: _ (U+005F)
+    line 5: \u{B5} (U+00B5)
+    line 5: 0..9 (U+0030..U+0039)
+
+    == Unused accept lines ==
+
+    line 6: all Fusions
+
+    <name> start: 4 characters in 2 ranges
+      0041..0043 03BC
+
+    <name> continue: 26 characters in 1 range
+      0061..007A
+
+    """
+
+  plain = "word class name\nstart A..C \u{3BC}\ncontinue a..z"
+  with_tool(() => {
+    expect run_command("", input: input) == CommandResult { stdout }
+    expect run_command("--accept", input: input) == CommandResult {}
+    expect run_command("--tables", input: input) == run_command("--tables", input: plain)
+  })
+}
+
 test "--accept lists what's left over and isn't held back" with scenarios {
   input = """
     normalize NFKC
