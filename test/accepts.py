@@ -7,7 +7,7 @@ from collections import Counter, namedtuple
 from unicodedata import normalize
 
 from model import BROAD, CROWDED, TANGLED, check_designs, codes_of
-from program import expand, parse_findings, parse_ranges, run
+from program import expand, parse_findings, parse_ranges, parse_unused, run
 from reference import check_example
 
 # `given` is None if the line has no `for`. An `accept all` line's `title` is like "all Fusions".
@@ -111,9 +111,13 @@ def check_report(design, lines, numbers, plain):
         else:
             check_partly_accepted(design, found, was)
 
-    unused = [(str(number), line.title) for number, line in zip(numbers, lines) if not is_used(line, before)]
-    assert re.findall(r"^line (\d+): (.*)$", report, re.M) == unused
-    headings = [*dict.fromkeys(found.section for found in findings), *["Unused accept lines"] * bool(unused)]
+    unused = [(number, line.title) for number, line in zip(numbers, lines) if not is_used(line, before)]
+    assert parse_unused(report, "Unused accept lines") == unused
+    lines_above = design.text[:design.text.index("normalize ")].count("\n")
+    exclusions = [(lines_above + number, text) for number, text in design.unused_exclusions]
+    assert parse_unused(report, "Unused exclusions") == exclusions
+    headings = [*dict.fromkeys(found.section for found in findings)]
+    headings += ["Unused exclusions"] * bool(exclusions) + ["Unused accept lines"] * bool(unused)
     assert re.findall(r"^== (.*) ==$", report, re.M) == headings
     counts["unused"] += len(unused)
     return findings

@@ -5,6 +5,7 @@ import unicodedata
 from collections import defaultdict, namedtuple
 from functools import cached_property
 
+CATEGORY = "[A-Z][a-z]?"
 BY_CATEGORY = {}
 for code in range(0x110000):
     BY_CATEGORY.setdefault(unicodedata.category(chr(code)), set()).add(code)
@@ -37,7 +38,7 @@ def code_of(word):
 def codes_of(items):
     codes = set()
     for item in items:
-        if re.fullmatch("[A-Z][a-z]?", item):
+        if re.fullmatch(CATEGORY, item):
             codes.update(*(members for name, members in BY_CATEGORY.items() if name.startswith(item)))
         else:
             ends = item.split("..")
@@ -66,6 +67,26 @@ def draw_class(rng, words):
     ]
 
 
+def understood(item):
+    if re.fullmatch(CATEGORY, item):
+        return "a category"
+    return "..".join(f"U+{code_of(end):04X}" for end in item.split(".."))
+
+
+def unused_exclusions(lines, first_number):
+    """Each word that would leave the class's tables as they are, if it were the only exclusion."""
+    included, exclusions = defaultdict(set), []
+    for number, line in enumerate(lines, first_number):
+        split = [*line, "except"].index("except")
+        included[line[0]] |= codes_of(line[1:split])
+        exclusions += [(number, line[0], item) for item in line[split + 1:]]
+    return [
+        (number, f"{item} ({understood(item)})")
+        for number, directive, item in exclusions
+        if all(codes.isdisjoint(codes_of([item])) for table, codes in included.items() if directive in (table, "except"))
+    ]
+
+
 class Design:
     def __init__(self, rng, words):
         keywords, operators = rng.sample(words.keywords, 3), rng.sample(words.operators, 8)
@@ -74,9 +95,11 @@ class Design:
         self.form = rng.choice(["NFC", "NFD", "NFKC", "NFKD"])
         lines = [["normalize", self.form], ["keywords", *keywords], ["operators", *operators]]
         self.classes, self.roles = {}, {"keyword": "word", "operator": "operator"}
+        self.unused_exclusions = []
         for name in "abc":
             body, self.classes[f"<{name}>"] = draw_class(rng, words)
             self.roles[f"<{name}>"] = role = rng.choice(["word", "operator"])
+            self.unused_exclusions += unused_exclusions(body, len(lines) + 2)
             lines += [[role, "class", name], *body]
         self.text = "\n".join(map(" ".join, lines))
         self.tables = [table for tables in self.classes.values() for table in tables]

@@ -49,5 +49,11 @@ def parse_findings(report):
     return findings
 
 
+def parse_unused(report, heading):
+    """The number and the text of each line under one of the headings for what's unused."""
+    section = report.partition(f"\n== {heading} ==\n\n")[2].partition("\n\n")[0]
+    return [(int(number), text) for number, text in re.findall(r"^line (\d+): (.*)$", section, re.M)]
+
+
 def unquote_all(title):
     return re.sub(QUOTED, lambda quoted: unquote(quoted[0]), title)

@@ -10,7 +10,7 @@ from collections import Counter
 from itertools import combinations, product
 
 from model import BROAD, TANGLED, check_designs
-from program import expand, parse_findings, parse_ranges, run, unquote_all
+from program import expand, parse_findings, parse_ranges, parse_unused, run, unquote_all
 
 
 def check_tables(design, report):
@@ -131,6 +131,7 @@ def check_no_change_is_missed(design, report):
 def check(design):
     code, report = run(design, "--all")
     check_tables(design, report)
+    assert parse_unused(report, "Unused exclusions") == design.unused_exclusions
     check_no_change_is_missed(design, report)
     findings = parse_findings(report)
     for found in findings:
