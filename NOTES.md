@@ -32,10 +32,12 @@
 14. The order of my accept lines never changes which problems I'm shown.
 15. Reserving an operator class's token as a keyword never hides a fusion that listing it as an operator
     would show.
+16. An exclusion is listed as unused exactly when it would remove nothing by itself.
 
 ## Other rules
 - The Unicode version is that of the Python that the program was built with. Each report names it.
 - Surrogates (U+D800..U+DFFF) aren't characters, so no table has them, even if a range spans them.
+  So an exclusion of only surrogates, such as `Cs`, is always unused.
 - An exclusion doesn't affect listed tokens, so `λ` can be left out of names and be a keyword.
 - A `keywords`, `operators`, `normalize` or `accept` line ends the class above it.
 - A design's lines end with LF or CR LF. Any other line end inside a line is refused, even in a comment,
@@ -75,7 +77,7 @@
 - Three or more tokens are reported if they fuse and no shorter part of the run does, as `. . .`.
 - `--tables` looks for no problems, so it exits with 0 for any design that can be read.
 - Marks and invisible characters are printed as `\u{0301}`. An unused accept line's title is printed as
-  I wrote it, with one space between its words.
+  I wrote it, with one space between its words, and so is an unused exclusion.
 - An accept line's title ends at its first bare `for`. A title can't hold a comment, an unusual space or
   a bare `except`.
 - Anything but one heading after `accept all`, even a comment, is refused with the four headings.

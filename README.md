@@ -70,6 +70,15 @@ For example, the design above gives:
       together  "a·"   reads as  <name> "a·"
       U+00B7 is MIDDLE DOT
 
+After the findings, **Unused exclusions** lists each word after a class's `except` that would remove
+nothing, even as that class's only exclusion. On an `except` line, removing from either table is enough.
+Each is shown as you wrote it, and then as it was understood, so `start A..Z except N µ` gives:
+
+    line 3: N (a category)
+    line 3: µ (U+00B5)
+
+They aren't problems, and can't be accepted.
+
 ## Accepting what you mean
 
     accept operator "+" then operator "=" can fuse

@@ -3,8 +3,9 @@ part proofs/definition
 
 import unicode
 import ./accepts { AcceptLine, Accepts }
-import ./charset { Range, covers, every_code }
+import ./charset { CharSet, Range, covers, every_code }
 import ./design { Class, Design, Members, Role, Rule, Spelling }
+import ./exclusions { Exclusion, Scope }
 import ./finding { Heading }
 import ./items
 import ./meaning { excludes, has_exact_tables, has_nothing_excluded, includes, names, opens_class }
@@ -27,6 +28,7 @@ type ClassDraft {
   role: Role,
   start: Members = Members {},
   rest: Members = Members {},
+  exclusions: List<Exclusion> = [],
 }
 
 type Draft {
@@ -116,7 +118,7 @@ fn Draft.add_line(edit self, line: Int, words: [Str], categories: Categories) {
   match words {
     ["word", "class", name] => @open_class(line, name, :word)
     ["operator", "class", name] => @open_class(line, name, :operator)
-    ["start" | "continue" | "except", _, ..] => @add_members(words, categories)
+    ["start" | "continue" | "except", _, ..] => @add_members(line, words, categories)
     ["keywords", _, ..] => @add_listed(operands, :word, categories)
     ["operators", _, ..] => @add_listed(operands, :operator, categories)
     ["normalize", _, ..] => @add_forms(operands)
@@ -143,7 +145,7 @@ fn Draft.open_class(edit self, line: Int, name: Str, role: Role) {
 
 const split_quotes = "quotes can't hold a space or a tab. Give one by its number, as in U+0020"
 
-fn Draft.add_members(edit self, words: [Str], categories: Categories) {
+fn Draft.add_members(edit self, line: Int, words: [Str], categories: Categories) {
   require words.size > 0
   proved require words[0] is "start" | "continue" | "except"
   claim if succeeds { has_added_to_last(old @classes, @classes, words, categories) }
@@ -163,6 +165,25 @@ fn Draft.add_members(edit self, words: [Str], categories: Categories) {
       class.rest.excluded.extend(excluded)
     }
   }
+
+  class.exclusions.extend(exclusions_on(line, words, categories))
+}
+
+table scope_of(directive: Str) -> Scope {
+  "start"    => :start
+  "continue" => :rest
+  else       => :both
+}
+
+fn exclusions_on(line: Int, words: [Str], categories: Categories) -> List<Exclusion> {
+  split = words.find_where(word => word == "except") else return []
+  words[split + 1..].map(word => Exclusion {
+    line,
+    word,
+    scope: scope_of(words[0]),
+    is_category: categories.get(word) is not none,
+    characters: CharSet.of(ranges_of([word], categories)),
+  })
 }
 
 fn add_to_table(edit members: Members, words: [Str], categories: Categories) {
@@ -283,5 +304,8 @@ fn Draft.finish(self) -> Design {
     rules,
     forms: if @forms.is_empty() { [:nfc, :nfkc] } else { @forms },
     accepts: Accepts.of(@accepts),
+    unused_exclusions: @classes.flat_map(
+      class => exclusions.unused(class.exclusions, class.start, class.rest)
+    ),
   }
 }

@@ -1,4 +1,3 @@
-import ./charset { CharSet }
 import ./helpers { design_of }
 
 fn set_of(text: Str) -> CharSet { CharSet.of_chars(text.char_list()) }
@@ -354,6 +353,7 @@ test "anything else after `accept all` is refused with the four headings" {
     "'Fusions'",
     "Fusions Fusions",
     "Fusions Overlaps",
+    "Unused exclusions",
     "Unused accept lines",
     "for a",
     "Fusions for a",

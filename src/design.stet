@@ -1,6 +1,7 @@
 // A language's tokens, with their character sets expanded.
 import ./accepts { Accepts }
 import ./charset { CharSet, Range, covers }
+import ./exclusions { Exclusion }
 import ./show
 import ./ucd { Form }
 
@@ -31,7 +32,12 @@ pub fn Rule.title(self) -> Text {
 }
 
 // When two rules match the same text, the earlier one wins. Listed tokens come before classes.
-pub data Design { rules: List<Rule>, forms: List<Form>, accepts: Accepts = Accepts.of([]) }
+pub data Design {
+  rules: List<Rule>,
+  forms: List<Form>,
+  accepts: Accepts = Accepts.of([]),
+  unused_exclusions: List<Exclusion> = [],
+}
 
 // What a design says about one of a class's tables, or an accept line about its title.
 pub data Members { included: List<Range> = [], excluded: List<Range> = [] }

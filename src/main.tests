@@ -590,6 +590,30 @@ test "an exclusion that removes nothing is listed, and isn't a problem" with sce
   })
 }
 
+test "unused exclusions follow the findings, each as written and as understood" with scenarios {
+  input =
+    "normalize NFC\noperators - > ->\nword class n\nstart a except 'N' U+3bb b..b '..' \u{301}"
+  listing = """
+    reads as  operator "->"
+
+    == Unused exclusions ==
+
+    line 4: 'N' (U+004E)
+    line 4: U+3bb (U+03BB)
+    line 4: b..b (U+0062)
+    line 4: '..' (U+0027)
+    line 4: \u{301} (U+0301)
+
+    <n> start:
+    """
+
+  with_tool(() => {
+    checked = run_command("", input: input)
+    expect checked.exit_code == 1 and checked.stdout.starts_with("1 problem, by")
+    expect checked.stdout.contains(listing)
+  })
+}
+
 test "--accept lists what's left over and isn't held back" with scenarios {
   input = """
     normalize NFKC

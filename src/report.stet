@@ -1,8 +1,9 @@
 // Prints the findings.
 import unicode
 import ./accepts { AcceptLine, Accepts, Proposal }
-import ./charset { CharSet, Range }
+import ./charset { CharSet }
 import ./design { Design, Rule }
+import ./exclusions { Exclusion }
 import ./finding { Example, Finding, Heading }
 import ./scanner { Token }
 import ./show
@@ -52,6 +53,11 @@ pub fn Report.as_text(self, design: Design, lists_all: Bool) -> Text {
     }
   }
 
+  if not design.unused_exclusions.is_empty() { text.add("\n== Unused exclusions ==\n\n") }
+  for exclusion in design.unused_exclusions {
+    text.add("line {exclusion.line}: {exclusion.word} ({as_understood(exclusion)})\n")
+  }
+
   if not @unused.is_empty() { text.add("\n== Unused accept lines ==\n\n") }
   for line in @unused {
     text.add("line {line.number}: {line.subject.as_written()}\n")
@@ -60,17 +66,26 @@ pub fn Report.as_text(self, design: Design, lists_all: Bool) -> Text {
   text
 }
 
+fn as_understood(exclusion: Exclusion) -> Text {
+  if exclusion.is_category { "a category" } else { by_number(exclusion.characters) }
+}
+
+// The characters as a design can give them, as in U+005F U+0061..U+007A.
+fn by_number(characters: CharSet) -> Text {
+  characters.ranges
+    .map(range => {
+      first = "U+{show.hex(range.first)}"
+      if range.first < range.last { "{first}..U+{show.hex(range.last)}" } else { first }
+    })
+    .join(" ")
+}
+
 // The empty line comes first in case the design's last line has no end.
 pub fn as_accept_lines(proposals: [Proposal]) -> Text {
   var text = if proposals.is_empty() { "" } else { "\n" }
   for Proposal { title, characters } in proposals {
     text.add("accept {title}")
-    if not characters.is_empty() { text.add(" for") }
-    for Range { first, last } in characters.ranges {
-      text.add(" U+{show.hex(first)}")
-      if first < last { text.add("..U+{show.hex(last)}") }
-    }
-
+    if not characters.is_empty() { text.add(" for {by_number(characters)}") }
     text.add("\n")
   }
 

@@ -77,7 +77,7 @@ spec fn has_added_accept(
     and meaning.is_read_from(added, words, categories)
 }
 
-spec fn is_expanded(members: Members, table: charset.CharSet) -> Bool {
+spec fn is_expanded(members: Members, table: CharSet) -> Bool {
   every code: Int {
     table.holds(code)
       == (covers(members.included, code)
