@@ -89,27 +89,31 @@ pub fn CharSet.intersection(self, other: CharSet) -> CharSet {
 pub fn CharSet.meets(self, other: CharSet) -> Bool {
   claim result == any code: Int { @holds(code) and other.holds(code) }
 
-  shared = @intersection(other)
-  prove if shared.ranges.first() is some(range) { shared.holds(range.first) }
-  not shared.is_empty()
+  other.ranges.any(range => @meets_range(range))
 }
 
 pub fn CharSet.has(self, char: Char) -> Bool {
   claim result == @holds(Int(char))
 
-  code = Int(char)
+  @meets_range(Range { first: Int(char), last: Int(char) })
+}
+
+fn CharSet.meets_range(self, range: Range) -> Bool {
+  claim result == any code in range.first..=range.last { @holds(code) }
+
   var low = 0, high = @ranges.size
   while low < high {
-    // The ranges before `low` are below the code, and those from `high` on are above it.
-    invariant every at in 0..low { @ranges[at].last < code }
-    invariant every at in high..@ranges.size { code < @ranges[at].first }
+    // The ranges before `low` are below this one, and those from `high` on are above it.
+    invariant every at in 0..low { @ranges[at].last < range.first }
+    invariant every at in high..@ranges.size { range.last < @ranges[at].first }
 
     middle = low + (high - low) / 2
-    if @ranges[middle].last < code {
+    if @ranges[middle].last < range.first {
       low = middle + 1
-    } else if code < @ranges[middle].first {
+    } else if range.last < @ranges[middle].first {
       high = middle
     } else {
+      prove @holds(max(range.first, @ranges[middle].first))
       return true
     }
   }

@@ -38,3 +38,8 @@ assert count >= len(keywords) and run(partly, 1).startswith(f"{count:,} problems
 
 headings = "".join(f"\naccept all {heading}" for heading in ["Overlaps", "Normalization", "Spellings", "Fusions"])
 assert run(headings, 0) == accepted
+
+# A class of 30,000 separate characters, with 20,000 exclusions, of which every other one misses.
+members, exclusions = (" ".join(f"U+{0xF0000 + at:X}" for at in range(0, 60000, step)) for step in (2, 3))
+lines = ["normalize NFC", "word class private", f"start {members}", f"except {exclusions}"]
+assert run("", 0).count("\nline 4: ") == 10000
