@@ -156,6 +156,8 @@ Here's a round with my.tokens:
 Proved, for any design that can be read:
 - A class's tables have exactly the characters that its lines include and don't exclude, apart from
   surrogates. An exclusion always wins, wherever in the class it is.
+- The unused exclusions that are kept for the report, each with its word and its line, are exactly
+  those that would remove nothing by themselves.
 - No two ranges of a table overlap or touch, and the tables' JSON reads back as the same ranges.
 - A word that a `start` line would read as a range of several characters is never taken for a keyword
   or an operator, and a category's bare name is never taken for an operator.
@@ -188,6 +190,7 @@ Only tested:
   The proofs above rely on these, and on Python's Unicode data.
 - **The report:** each finding's heading and title, their order, the counts, the exit code, and all
   printing, including that the right tables are printed and that `--accept`'s lines can be read back.
+  Also the order of the unused exclusions, and how each is said to be understood.
 - **Examples:** that one is for a character that's still listed, that an "each alone" reading is the
   scanner's, that a text shown as "after NFC" is really the normal form, and that two classes' overlap
   shows what each order of the two would give.
@@ -200,7 +203,7 @@ Only tested:
 
 | Script | What it checks |
 |-|-|
-| test/reference.py | The tables, every example, the overlaps, and the pairs that fuse |
+| test/reference.py | The tables, the unused exclusions, every example, the overlaps, and the pairs that fuse |
 | test/changes.py | Every character's normalization, alone and inside the tokens of each class |
 | test/spellings.py | Every other spelling of each keyword and operator |
 | test/accepts.py | What drawn accept lines leave of a report, its examples, and appending `--accept`'s lines |

@@ -53,6 +53,10 @@ pub fn parse(text: Str, categories: Categories) -> Design {
     meaning.has_accept_lines(result.accepts.lines, lines_of(text), lines_of(text).size, categories)
   }
 
+  claim if succeeds {
+    meaning.has_unused_exclusions(result.unused_exclusions, lines_of(text), categories)
+  }
+
   check_line_ends(text)
   lines = lines_of(text)
   var draft = Draft {}
@@ -65,12 +69,23 @@ pub fn parse(text: Str, categories: Categories) -> Design {
         and has_gathered(draft.classes[class].rest, lines, at, class, "continue", categories)
     }
 
+    // Each exclusion so far is under a class, whose draft has it.
+    invariant every done in 0..at {
+      meaning.excepted(lines[done]).is_empty() or lines[..done].count(opens_class) > 0
+    }
+
+    invariant every class in 0..draft.classes.size {
+      has_exclusions(draft.classes[class].exclusions, lines, at, class, categories)
+    }
+
     draft.add_line(at + 1, words, categories) catch e {
       fail Mistake { line: at + 1, message: e.message }
     }
   }
 
-  draft.finish()
+  finished = draft.finish()
+  proof drafts_give_unused_exclusions(draft.classes, finished.unused_exclusions, lines, categories)
+  finished
 }
 
 // An editor may start a new line at any of these, and then a comment would hide what follows it.
@@ -91,6 +106,10 @@ pub fn lines_of(text: Str) -> List<List<Str>> {
 
 fn Draft.add_line(edit self, line: Int, words: [Str], categories: Categories) {
   claim if succeeds { has_read_line(old @classes, @classes, words, categories) }
+  claim if succeeds {
+    has_added_exclusions(old @classes, @classes, line, words, categories)
+  }
+
   claim if succeeds { not meaning.lists_a_set(words, categories) }
   claim if succeeds {
     if words is ["accept", ..] {
@@ -149,6 +168,9 @@ fn Draft.add_members(edit self, line: Int, words: [Str], categories: Categories)
   require words.size > 0
   proved require words[0] is "start" | "continue" | "except"
   claim if succeeds { has_added_to_last(old @classes, @classes, words, categories) }
+  claim if succeeds {
+    has_added_exclusions(old @classes, @classes, line, words, categories)
+  }
 
   directive = words[0]
   operands = words[1..]
@@ -176,14 +198,20 @@ table scope_of(directive: Str) -> Scope {
 }
 
 fn exclusions_on(line: Int, words: [Str], categories: Categories) -> List<Exclusion> {
+  proved require words is ["start" | "continue" | "except", ..]
+  claim if succeeds { are_on_line(result, line, words, categories) }
+
   split = words.find_where(word => word == "except") else return []
-  words[split + 1..].map(word => Exclusion {
-    line,
-    word,
-    scope: scope_of(words[0]),
-    is_category: categories.get(word) is not none,
-    characters: CharSet.of(ranges_of([word], categories)),
-  })
+  var found = List<Exclusion>()
+  for word in words[split + 1..] {
+    invariant every each in found { each.line == line and is_read_from(each, words, categories) }
+
+    is_category = categories.get(word) is not none
+    characters = CharSet.of(ranges_of([word], categories))
+    found.push(Exclusion { line, word, scope: scope_of(words[0]), is_category, characters })
+  }
+
+  found
 }
 
 fn add_to_table(edit members: Members, words: [Str], categories: Categories) {
@@ -285,6 +313,7 @@ fn members_for(words: [Str], categories: Categories) -> Members {
 fn Draft.finish(self) -> Design {
   claim if succeeds { are_expanded(@classes, result.rules) }
   claim if succeeds { result.accepts.lines == @accepts }
+  claim if succeeds { are_unused(@classes, result.unused_exclusions) }
 
   var rules = @listed.map((spelling, role) => Rule { role, pattern: :listed(spelling) })
   for draft in @classes {

@@ -3,6 +3,7 @@
 import ./accepts { AcceptLine }
 import ./charset { CharSet, covers, last_code }
 import ./design { Rule }
+import ./exclusions { Exclusion }
 import ./items
 import ./ucd { Categories }
 
@@ -91,6 +92,59 @@ spec fn follows_except(words: [Str], categories: Categories, code: Int) -> Bool 
       and items.parse(word, categories) returns ranges
       and covers(ranges, code)
   }
+}
+
+// The words after the `except` of one of a class's lines.
+pub spec fn excepted(words: [Str]) -> [Str] {
+  if words is ["start" | "continue" | "except", ..] and except_at(words) < words.size {
+    words[except_at(words) + 1..]
+  } else {
+    []
+  }
+}
+
+// Whether the word names a character that this table would have if its class had no exclusions.
+pub spec fn is_in_table(
+  word: Str,
+  lines: [List<Str>],
+  class: Int,
+  table: Str,
+  categories: Categories,
+) -> Bool {
+  any code: Int {
+    names([word], categories, code) and not (0xD800 <= code <= 0xDFFF) and any at in 0..lines.size {
+      is_under(lines, at, class) and includes(lines[at], table, categories, code)
+    }
+  }
+}
+
+// Whether the word, on this line, would remove something as its class's only exclusion.
+pub spec fn would_remove(word: Str, lines: [List<Str>], at: Int, categories: Categories) -> Bool {
+  if not (0 <= at < lines.size) { return false }
+
+  class = lines[..at].count(opens_class) - 1
+  (lines[at] is ["start" | "except", ..] and is_in_table(word, lines, class, "start", categories))
+    or (lines[at] is ["continue" | "except", ..]
+      and is_in_table(word, lines, class, "continue", categories))
+}
+
+// The list has every exclusion that would remove nothing, with its line, and nothing else.
+pub spec fn has_unused_exclusions(
+  unused: [Exclusion],
+  lines: [List<Str>],
+  categories: Categories,
+) -> Bool {
+  (every each in unused {
+    1 <= each.line <= lines.size
+      and (any word in excepted(lines[each.line - 1]) { word == each.word })
+      and not would_remove(each.word, lines, each.line - 1, categories)
+  })
+    and every at in 0..lines.size {
+      every word in excepted(lines[at]) {
+        would_remove(word, lines, at, categories)
+          or any each in unused { each.line == at + 1 and each.word == word }
+      }
+    }
 }
 
 // Whether a line lists, as one token, a word that a `start` line would take for a set of

@@ -96,3 +96,110 @@ spec fn are_expanded(drafts: [ClassDraft], rules: [Rule]) -> Bool {
         and is_expanded(drafts[at].rest, class.rest)
     }
 }
+
+spec fn is_read_from(exclusion: Exclusion, words: [Str], categories: Categories) -> Bool {
+  (any word in meaning.excepted(words) { word == exclusion.word })
+    and exclusion.scope == scope_of(words[0])
+    and every code: Int {
+      exclusion.characters.holds(code) == names([exclusion.word], categories, code)
+    }
+}
+
+// Whether these are just the exclusions of one line.
+spec fn are_on_line(added: [Exclusion], line: Int, words: [Str], categories: Categories) -> Bool {
+  (every each in added { each.line == line and is_read_from(each, words, categories) })
+    and every word in meaning.excepted(words) {
+      any each in added { each.word == word }
+    }
+}
+
+// Whether a line's exclusions, if it has any, have gone to the last class.
+spec fn has_added_exclusions(
+  before: [ClassDraft],
+  after: [ClassDraft],
+  line: Int,
+  words: [Str],
+  categories: Categories,
+) -> Bool {
+  last = after.last() else return meaning.excepted(words).is_empty()
+  if opens_class(words) { return last.exclusions.is_empty() }
+
+  earlier = before.last() else return false
+  size = earlier.exclusions.size
+  size <= last.exclusions.size
+    and last.exclusions[..size] == earlier.exclusions
+    and are_on_line(last.exclusions[size..], line, words, categories)
+}
+
+// Whether these are just the exclusions that the first `end` lines have for this class.
+spec fn has_exclusions(
+  gathered: [Exclusion],
+  lines: [List<Str>],
+  end: Int,
+  class: Int,
+  categories: Categories,
+) -> Bool {
+  0 <= end <= lines.size
+    and (every each in gathered {
+      1 <= each.line <= end
+        and meaning.is_under(lines, each.line - 1, class)
+        and is_read_from(each, lines[each.line - 1], categories)
+    })
+    and every at in 0..end {
+      if meaning.is_under(lines, at, class) {
+        every word in meaning.excepted(lines[at]) {
+          any each in gathered { each.line == at + 1 and each.word == word }
+        }
+      }
+    }
+}
+
+spec fn are_unused(drafts: [ClassDraft], unused: [Exclusion]) -> Bool {
+  (every each in unused {
+    any draft in drafts {
+      draft.exclusions.has(each) and not each.is_used(draft.start, draft.rest)
+    }
+  })
+    and every draft in drafts {
+      every each in draft.exclusions { each.is_used(draft.start, draft.rest) or unused.has(each) }
+    }
+}
+
+// Once every line is read, the exclusions that are unused in the drafts are those of the design.
+proof fn drafts_give_unused_exclusions(
+  drafts: [ClassDraft],
+  unused: [Exclusion],
+  lines: [List<Str>],
+  categories: Categories,
+) {
+  require drafts.size == lines.count(opens_class) and are_unused(drafts, unused)
+  require every at in 0..lines.size {
+    meaning.excepted(lines[at]).is_empty() or lines[..at].count(opens_class) > 0
+  }
+
+  require every class, draft in drafts {
+    has_gathered(draft.start, lines, lines.size, class, "start", categories)
+      and has_gathered(draft.rest, lines, lines.size, class, "continue", categories)
+      and has_exclusions(draft.exclusions, lines, lines.size, class, categories)
+  }
+
+  claim meaning.has_unused_exclusions(unused, lines, categories)
+
+  // A draft judges its exclusions as the lines do.
+  prove every draft in drafts {
+    every each in draft.exclusions {
+      each.is_used(draft.start, draft.rest)
+        == meaning.would_remove(each.word, lines, each.line - 1, categories)
+    }
+  }
+
+  // Each line's exclusions are in the draft of the class above it.
+  prove every at in 0..lines.size {
+    class = lines[..at].count(opens_class) - 1
+    every word in meaning.excepted(lines[at]) {
+      0 <= class < drafts.size
+        and meaning.is_under(lines, at, class)
+        and any each in drafts[class].exclusions { each.line == at + 1 and each.word == word }
+    }
+  }
+}
