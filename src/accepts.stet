@@ -148,6 +148,7 @@ pub proof fn order_and_other_headings_are_ignored(one: Accepts, other: Accepts, 
     }
   }
 
+  // Both accept the same characters of this finding.
   prove every code: Int {
     one.allows(found.heading, found.title, code) == other.allows(found.heading, found.title, code)
   }
