@@ -1,12 +1,7 @@
 # Notes
 
 ## Open questions
-1. Should `accept all HEADING` also accept a character that another line holds back with `for except`?
-   It's meant to accept every finding there, "whatever characters it lists", but rule 10 says that such
-   a character is never accepted. For now rule 10 wins: that character alone is still reported.
-2. Does a spelling's example use a listed character that it leaves just as the keyword has it? Under NFC,
-   the keyword of é, q, U+0323 and U+0301 lists é, and swapping its marks keeps the é. For now that
-   doesn't count, so it's shown with U+0341.
+None.
 
 ## Rules that must always hold
 1. A table holds exactly the characters that my definitions allow.
@@ -66,7 +61,8 @@
   or that can be written in parts. An operator's other spellings count only if the scanner accepts
   them as written. Marks are tried in every order in which none is moved ahead of more than three.
 - A spelling's example uses a listed character if it has it more often than the token does, or has it
-  in parts that normalization changes. That comes before being valid text, and before being short.
+  in parts that normalization changes. One that it leaves as the token has it doesn't count. Using one
+  comes before being valid text, and before being short.
 - In these rules for fusions, a reserved operator is a listed operator and not a keyword.
 - There's one fusion finding for each two rules. Beside an operator, all keywords count as one rule,
   and a class that swallows a neighbor stands for the listed operators that it matches.
@@ -76,8 +72,8 @@
 - If a rule would take a space between a fusion's tokens, they're shown "each alone", not "apart".
 - Three or more tokens are reported if they fuse and no shorter part of the run does, as `. . .`.
 - `--tables` looks for no problems, so it exits with 0 for any design that can be read.
-- Marks and invisible characters are printed as `\u{0301}`. An unused accept line's title is printed as
-  I wrote it, with one space between its words, and so is an unused exclusion.
+- Marks and invisible characters are printed as `\u{0301}`. But an unused exclusion is printed as I
+  wrote it, and so is an unused accept line's title, with one space between its words.
 - An accept line's title ends at its first bare `for`. A title can't hold a comment, an unusual space or
   a bare `except`.
 - Anything but one heading after `accept all`, even a comment, is refused with the four headings.
