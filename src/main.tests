@@ -54,16 +54,108 @@ test "a problem is shown with its two readings, and ends the run with 1" with sc
   })
 }
 
+test "a mark that composes with a class's start is reported, and so is what they make"
+    with scenarios {
+  input = "normalize NFC\noperator class op\n  start =\n  continue U+0338\n"
+  stdout = """
+    2 problems, by Unicode {Ucd.version()} under NFC
+
+    == Normalization ==
+
+    NFC turns <op> into invalid text, after the start of <op>
+      1 character: 0338
+      as written  "=\\u\{0338}"  reads as  <op> "=\\u\{0338}"
+      after NFC   "≠"          reads as  stray "≠"
+      U+0338 is COMBINING LONG SOLIDUS OVERLAY
+      U+2260 is NOT EQUAL TO
+
+    NFC turns <op> into invalid text, when a character is written in parts
+      1 character: 2260
+      as written  "=\\u\{0338}"  reads as  <op> "=\\u\{0338}"
+      after NFC   "≠"          reads as  stray "≠"
+      U+0338 is COMBINING LONG SOLIDUS OVERLAY
+      U+2260 is NOT EQUAL TO
+
+    <op> start: 1 character in 1 range
+      003D
+
+    <op> continue: 1 character in 1 range
+      0338
+
+    """
+
+  with_tool(() => {
+    expect run_command("", input: input) == CommandResult { exit_code: 1, stdout }
+  })
+}
+
+test "an operator that normalization changes is under two headings, before the fusions"
+    with scenarios {
+  input = "normalize NFD\noperators ≠ . ...\n"
+  stdout = """
+    4 problems, by Unicode {Ucd.version()} under NFD
+
+    == Normalization ==
+
+    NFD turns operator into invalid text
+      1 character: 2260
+      as written  "≠"          reads as  operator "≠"
+      after NFD   "=\\u\{0338}"  reads as  stray "=", stray "\\u\{0338}"
+      U+2260 is NOT EQUAL TO
+      U+0338 is COMBINING LONG SOLIDUS OVERLAY
+
+    == Spellings ==
+
+    operator "≠" can't be written under NFD, which changes it
+      as written  "≠"          reads as  operator "≠"
+      after NFD   "=\\u\{0338}"  reads as  stray "=", stray "\\u\{0338}"
+      U+2260 is NOT EQUAL TO
+      U+0338 is COMBINING LONG SOLIDUS OVERLAY
+
+    == Fusions ==
+
+    operator "." then operator "..." can fuse
+      apart     ". ..."  reads as  operator ".", operator "..."
+      together  "...."   reads as  operator "...", operator "."
+
+    operator "." then operator "." then operator "." can fuse
+      apart     ". . ."  reads as  operator ".", operator ".", operator "."
+      together  "..."    reads as  operator "..."
+
+    """
+
+  with_tool(() => {
+    expect run_command("", input: input) == CommandResult { exit_code: 1, stdout }
+  })
+}
+
 test "tokens that a space doesn't separate are printed one by one" with scenarios {
-  input = "operators -\nword class name\nstart a..z\ncontinue a..z U+0020 -"
+  input = "normalize NFC\nword class name\n  start a..z\n  continue a..z U+0020 -\noperators -\n"
   finding = """
     <name> then operator "-" can fuse
       each alone  "a", "-"  reads as  <name> "a", operator "-"
       together    "a-"      reads as  <name> "a-"
     """
 
+  stdout = """
+    1 problem, by Unicode {Ucd.version()} under NFC
+
+    == Fusions ==
+
+    {finding}
+
+    <name> start: 26 characters in 1 range
+      0061..007A
+
+    <name> continue: 28 characters in 3 ranges
+      0020 002D 0061..007A
+
+    """
+
+  by_default = "operators -\nword class name\nstart a..z\ncontinue a..z U+0020 -"
   with_tool(() => {
-    expect run_command("", input: input).stdout.contains(finding)
+    expect run_command("", input: input) == CommandResult { exit_code: 1, stdout }
+    expect run_command("", input: by_default).stdout.contains(finding)
   })
 }
 
@@ -163,11 +255,29 @@ test "a reserved operator's fusion comes before those of words" with scenarios {
 }
 
 test "--all lists the characters that a long list leaves out" with scenarios {
-  input = "word class a\nstart a c e g i k m\nword class b\nstart a..z\nnormalize NFC"
-  listed = "  7 characters: 0061 0063 0065 0067 0069 006B"
+  input = "normalize NFC\nword class few\n  start a c e g i k m\nword class name\n  start a..z\n"
+  stdout = """
+    1 problem, by Unicode {Ucd.version()} under NFC
+
+    == Overlaps ==
+
+    <few> and <name> start with the same characters
+      7 characters: 0061 0063 0065 0067 0069 006B and more (see --all)
+      if <few> wins   "a"  reads as  <few> "a"
+      if <name> wins  "a"  reads as  <name> "a"
+
+    <few> start: 7 characters in 7 ranges
+      0061 0063 0065 0067 0069 006B 006D
+
+    <name> start: 26 characters in 1 range
+      0061..007A
+
+    """
+
   with_tool(() => {
-    expect run_command("", input: input).stdout.contains("{listed} and more (see --all)\n")
-    expect run_command("--all", input: input).stdout.contains("{listed} 006D\n")
+    expect run_command("", input: input) == CommandResult { exit_code: 1, stdout }
+    expect run_command("--all", input: input)
+      == CommandResult { exit_code: 1, stdout: stdout.replace("and more (see --all)", "006D") }
   })
 }
 
@@ -179,8 +289,51 @@ test "--tables prints only JSON" with scenarios {
   })
 }
 
+test "--tables joins neighbors, and leaves out exclusions and surrogates" with scenarios {
+  design = """
+    word class name
+      except λ
+      start α..ω U+D7FE..U+E001
+      continue 0..9 except 5
+      continue 5 α..ω
+    operator class op
+      start - + ,
+
+    """
+
+  name = `{"name":"name","start":[[945,954],[956,969],[55294,55295],[57344,57345]],`
+    + `"continue":[[48,52],[54,57],[945,954],[956,969]]}`
+  op = `{"name":"op","start":[[43,45]],"continue":[]}`
+  stdout = "\{\"unicode\":\"{Ucd.version()}\",\"classes\":[{name},{op}]}\n"
+  with_tool(() => {
+    scenarios.write_file("my.tokens", design)
+    expect run_command("--tables my.tokens") == CommandResult { stdout }
+  })
+}
+
 fn refusal(message: Str) -> CommandResult {
   CommandResult { exit_code: 2, stderr: "tokencheck: {message}\n" }
+}
+
+test "a design may have a byte-order mark and CR LF" with scenarios {
+  input = "\u{FEFF}# Saved with CR LF.\r\nnormalize NFC\r\noperator class op\r\n  start + -\r\noperators +\r\n"
+  stdout = """
+    1 problem, by Unicode {Ucd.version()} under NFC
+
+    == Overlaps ==
+
+    operator "+" is also a <op>
+      if operator wins  "+"  reads as  operator "+"
+      if <op> wins      "+"  reads as  <op> "+"
+
+    <op> start: 2 characters in 2 ranges
+      002B 002D
+
+    """
+
+  with_tool(() => {
+    expect run_command("", input: input) == CommandResult { exit_code: 1, stdout }
+  })
 }
 
 test "a design that can't be read ends with 2" with scenarios {
@@ -630,6 +783,24 @@ test "--accept lists what's left over and isn't held back" with scenarios {
     accept NFKC turns invalid text into white space for U+00A0 U+2000..U+200A U+202F U+205F U+3000
     accept NFKC turns invalid text into <name> for U+1D707 U+1D741 U+1D77B U+1D7B5
     accept keyword "λ" has other spellings under NFKC for U+1D6CC U+1D706 U+1D740 U+1D77A U+1D7B4
+
+    """
+
+  with_tool(() => {
+    expect run_command("--accept", input: input) == CommandResult { stdout }
+  })
+}
+
+test "--accept covers both of the default forms" with scenarios {
+  input = "keywords K\n"
+  stdout = """
+
+    accept NFC turns invalid text into keyword for U+212A
+    accept NFKC turns invalid text into white space for U+00A0 U+2000..U+200A U+202F U+205F U+3000
+    accept NFKC turns invalid text into keyword for U+1D37 U+212A U+24C0 U+FF2B U+1D40A U+1D43E U+1D472 U+1D4A6 U+1D4DA U+1D50E U+1D542 U+1D576 U+1D5AA U+1D5DE U+1D612 U+1D646 U+1D67A U+1F13A
+    accept NFKC turns invalid text into token sequence for U+33CD
+    accept keyword "K" has other spellings under NFC for U+212A
+    accept keyword "K" has other spellings under NFKC for U+1D37 U+212A U+24C0 U+FF2B U+1D40A U+1D43E U+1D472 U+1D4A6 U+1D4DA U+1D50E U+1D542 U+1D576 U+1D5AA U+1D5DE U+1D612 U+1D646 U+1D67A U+1F13A
 
     """
 
