@@ -8,42 +8,54 @@ import ./scanner { Token }
 import ./show
 
 pub fn find(design: Design, automaton: Automaton) -> List<Finding> {
-  claim every found in result { shows_its_title(design.rules, found) }
+  claim every found in result { shows_its_title(design.rules, kinds_of(design.rules), found) }
 
-  counted = Design { ..design, rules: design.rules.map(rule => as_counted(design.rules, rule)) }
-  var runs =
-    pairs(counted, automaton) + longer_runs(counted, automaton).map(tokens => Run { tokens })
-  runs.sort_by(run => are_all_words(counted.rules, run.tokens))  // Those with an operator go first.
+  kinds = kinds_of(design.rules)
+  var runs = pairs(kinds, automaton) + longer_runs(design, kinds, automaton)
+  runs.sort_by(run => not any_operator(kinds, run.tokens))
   runs.map(run => {
     characters = automaton.alphabet.members(Set.of(run.swallowed.keys()))
-    wanted = design.accepts.to_show(:fusions, title_of(design.rules, run.tokens), characters)
-    finding_for(design.rules, run.showing(wanted, automaton.alphabet), characters)
+    wanted = design.accepts.to_show(:fusions, title_of(design.rules, kinds, run.tokens), characters)
+    finding_for(design.rules, kinds, run.showing(wanted, automaton.alphabet), characters)
   })
 }
 
 // The first reading has just the tokens that the title names, and the second is of their characters
 // with nothing between them.
-pub spec fn shows_its_title(rules: [Rule], found: Finding) -> Bool {
+spec fn shows_its_title(rules: [Rule], kinds: [Kind], found: Finding) -> Bool {
   apart = found.example.first.tokens
-  found.title == title_of(rules, apart)
+  found.title == title_of(rules, kinds, apart)
     and found.example.second.probe.texts is [together]
     and together == scanner.joined(apart)
 }
 
-// A keyword that an operator class matches is written without spaces like that class's other
-// tokens. So it counts as a listed operator here, though titles and readings still call it a
-// keyword.
-fn as_counted(rules: [Rule], rule: Rule) -> Rule {
-  if rule.role == :operator { return rule }
+// What a rule counts as in a fusion. `kinds` has one for each rule, in the same order.
+table Kind        | is_operator: Bool | is_class: Bool {
+  keyword         | false             | false
+  word_class      | false             | true
+  listed_operator | true              | false
+  operator_class  | true              | true
+}
 
-  :listed(spelling) = rule.pattern else return rule
-  is_reserved = rules.any(other => {
-    is_class(other)
-      and other.role == :operator
-      and scanner.match_size(other.pattern, spelling) == spelling.size
+fn kinds_of(rules: [Rule]) -> List<Kind> {
+  rules.map(rule => match rule.pattern {
+    :class(_) => if rule.role == :operator { Kind.operator_class } else { :word_class }
+    :listed(spelling) => if rule.role == :operator or is_reserved(rules, spelling) {
+      :listed_operator
+    } else {
+      :keyword
+    }
   })
+}
 
-  if is_reserved { Rule { ..rule, role: :operator } } else { rule }
+// A keyword that an operator class matches is written without spaces like that class's other
+// tokens. So it counts as a listed operator, though titles and readings still call it a keyword.
+fn is_reserved(rules: [Rule], keyword: [Char]) -> Bool {
+  rules.any(rule => {
+    rule.role == :operator
+      and rule.pattern is :class(_)
+      and scanner.match_size(rule.pattern, keyword) == keyword.size
+  })
 }
 
 // For two classes, `swallowed` has the stand-ins of the characters that can begin the second token
@@ -67,20 +79,20 @@ fn Run.showing(self, wanted: CharSet, letters: Alphabet) -> List<Token> {
 
 // Two tokens fuse just when the first, and some start of the second, make a longer token. Returns a
 // shortest such pair for each two rules.
-fn pairs(design: Design, automaton: Automaton) -> List<Run> {
+fn pairs(kinds: [Kind], automaton: Automaton) -> List<Run> {
   var shortest = Map<(Size, Size), Run>(), endings = Map<Size, List<Ending>>()
   for at, state in automaton.states {
     left = state.rule else continue
     for overrun in overruns(automaton, at) {
       begun = automaton.state_of(overrun.chars) else continue
-      for ending in endings.get_or_insert_by(
-        begun,
-        () => endings_of(automaton, design.rules, Place { state: begun }),
-      ) {
+      for ending in endings.get_or_insert_by(begun, () => endings_of(automaton, kinds, Place {
+        state: begun,
+      })) {
         if not is_reported(
-          design.rules[left],
-          design.rules[ending.rule],
-          design.rules[overrun.rule],
+          kinds[left],
+          state.sample.size,
+          kinds[ending.rule],
+          kinds[overrun.rule],
         ) {
           continue
         }
@@ -91,11 +103,11 @@ fn pairs(design: Design, automaton: Automaton) -> List<Run> {
         ]
 
         // Before a word, each keyword has a finding of its own.
-        first = if are_all_words(design.rules, pair) { left } else { group_of(design.rules, left) }
-        key = (first, group_of(design.rules, ending.rule))
+        first = if any_operator(kinds, pair) { group_of(kinds, left) } else { left }
+        key = (first, group_of(kinds, ending.rule))
         edit best = shortest.get_or_insert_by(key, () => Run { tokens: pair })
         if size_of(pair) < size_of(best.tokens) { best.tokens = pair }
-        if is_class(design.rules[left]) and is_class(design.rules[ending.rule]) {
+        if kinds[left].is_class and kinds[ending.rule].is_class {
           edit own = best.swallowed.get_or_insert(overrun.chars[0], pair)
           if size_of(pair) < size_of(own) { own = pair }
         }
@@ -106,33 +118,28 @@ fn pairs(design: Design, automaton: Automaton) -> List<Run> {
   shortest.entry_list().sorted_by(entry => entry.key).map(entry => entry.value)
 }
 
-fn is_reported(left: Rule, right: Rule, fused: Rule) -> Bool {
+fn is_reported(left: Kind, left_size: Size, right: Kind, fused: Kind) -> Bool {
   // People put a space between two words, but not after a keyword of one character, as in λx.
-  if are_words(left, right) { return left.pattern is :listed([_]) and is_class(right) }
+  if not left.is_operator and not right.is_operator {
+    return left == :keyword and left_size == 1 and right.is_class
+  }
 
   // If a class swallows what follows an operator, the operator is one of that class's tokens. The
   // class's own finding stands for all such operators, or there'd be one for every two of them.
-  is_operator = left.role == :operator and left.pattern is :listed(_)
-  not (is_operator and is_class(fused) and not are_words(fused, right))
+  not (left == :listed_operator and fused.is_class and (fused.is_operator or right.is_operator))
 }
 
-fn is_class(rule: Rule) -> Bool { rule.pattern is :class(_) }
-
-fn are_words(left: Rule, right: Rule) -> Bool { left.role == :word and right.role == :word }
-
-fn are_all_words(rules: [Rule], tokens: [Token]) -> Bool {
-  tokens.all(token => token.rule is some(at) and rules[at].role == :word)
+fn any_operator(kinds: [Kind], tokens: [Token]) -> Bool {
+  tokens.any(token => token.rule is some(at) and kinds[at].is_operator)
 }
 
 fn size_of(tokens: [Token]) -> Int { tokens.sum(token => token.chars.size) }
 
 // What fuses with one keyword usually fuses with them all, so they count as one rule.
-fn group_of(rules: [Rule], at: Size) -> Size {
-  if not is_keyword(rules[at]) { return at }
-  rules.find_where(is_keyword) else panic("this rule is a keyword")
+fn group_of(kinds: [Kind], at: Size) -> Size {
+  if kinds[at] != :keyword { return at }
+  kinds.find(:keyword) else panic("this rule is a keyword")
 }
-
-fn is_keyword(rule: Rule) -> Bool { rule.role == :word and rule.pattern is :listed(_) }
 
 // What to add to the beginning of a token, to make it one of this rule's.
 type Ending { rule: Size, chars: List<Char> }
@@ -156,13 +163,13 @@ fn overruns(automaton: Automaton, from: Size) -> List<Ending> {
 }
 
 // A shortest ending for each rule that has one.
-fn endings_of(automaton: Automaton, rules: [Rule], from: Place) -> List<Ending> {
+fn endings_of(automaton: Automaton, kinds: [Kind], from: Place) -> List<Ending> {
   var found = Map<Size, Ending>(), seen = Set.of([from]), pending = Deque<(Place, List<Char>)>()
   pending.push_back((from, []))
   while pending.pop_front() is some((place, chars)) {
     state = automaton.states[place.state]
-    if state.rule is some(rule) and not found.has(group_of(rules, rule)) {
-      found[group_of(rules, rule)] = Ending { rule, chars }
+    if state.rule is some(rule) and not found.has(group_of(kinds, rule)) {
+      found[group_of(kinds, rule)] = Ending { rule, chars }
     }
 
     for char, _ in state.next {
@@ -176,21 +183,22 @@ fn endings_of(automaton: Automaton, rules: [Rule], from: Place) -> List<Ending> 
 
 // Three dots can make "..." although no two of them fuse. Every beginning of a class's token is a
 // token too, so what such a run makes is always a listed token, which ends in the run's last one.
-fn longer_runs(design: Design, automaton: Automaton) -> List<List<Token>> {
+fn longer_runs(design: Design, kinds: [Kind], automaton: Automaton) -> List<Run> {
   var runs = Set<List<Token>>()
   for (_, spelling) in design.listed() {
     for cut in 2..spelling.size {
-      runs.extend(runs_through(design.rules, automaton, spelling[..cut], spelling[cut..]))
+      runs.extend(runs_through(design.rules, kinds, automaton, spelling[..cut], spelling[cut..]))
     }
   }
 
-  runs.into_list().filter(run => not are_all_words(design.rules, run))
+  runs.into_list().filter(run => any_operator(kinds, run)).map(tokens => Run { tokens })
 }
 
 // The runs whose last token begins with `tail` and whose others spell `head`. Leaves out those that
 // are misread even without their first token, since a shorter run shows that.
 fn runs_through(
   rules: [Rule],
+  kinds: [Kind],
   automaton: Automaton,
   head: [Char],
   tail: [Char],
@@ -204,19 +212,19 @@ fn runs_through(
   }
 
   place = automaton.begin_token(place, tail) else return []
-  endings_of(automaton, rules, place)
+  endings_of(automaton, kinds, place)
     .map(ending => tokens + [Token { rule: ending.rule, chars: tail + ending.chars }])
 }
 
-fn finding_for(rules: [Rule], tokens: [Token], characters: CharSet) -> Finding {
-  claim shows_its_title(rules, result)
+fn finding_for(rules: [Rule], kinds: [Kind], tokens: [Token], characters: CharSet) -> Finding {
+  claim shows_its_title(rules, kinds, result)
 
   together = Probe { label: "together", texts: [tokens.flat_map(token => token.chars)] }
   example = Example.of(rules, separated(rules, tokens), together)
     else panic("together, the first token runs into the second")
   if example.first.tokens != tokens { panic("the searches only return whole tokens") }
 
-  Finding { heading: :fusions, title: title_of(rules, tokens), characters, example }
+  Finding { heading: :fusions, title: title_of(rules, kinds, tokens), characters, example }
 }
 
 // A space that a rule takes doesn't just separate tokens, so then each is scanned alone.
@@ -226,16 +234,12 @@ fn separated(rules: [Rule], tokens: [Token]) -> Probe {
   if spaced.tokens(rules) == tokens { spaced } else { Probe { label: "each alone", texts } }
 }
 
-fn title_of(rules: [Rule], tokens: [Token]) -> Text {
-  named = rules_of(rules, tokens)
-  groups_keywords = named.any(rule => as_counted(rules, rule).role == :operator)
-  titles = named.map(rule => {
-    if groups_keywords and is_keyword(as_counted(rules, rule)) { "a keyword" } else { rule.title() }
+fn title_of(rules: [Rule], kinds: [Kind], tokens: [Token]) -> Text {
+  groups_keywords = any_operator(kinds, tokens)
+  titles = tokens.map(token => {
+    at = token.rule else panic("strays are left out")
+    if groups_keywords and kinds[at] == :keyword { "a keyword" } else { rules[at].title() }
   })
 
   "{titles.join(" then ")} can fuse"
-}
-
-fn rules_of(rules: [Rule], tokens: [Token]) -> List<Rule> {
-  tokens.map(token => rules[token.rule else panic("strays are left out")])
 }
