@@ -11,9 +11,7 @@ pub fn find(design: Design, automaton: Automaton) -> List<Finding> {
   claim every found in result { shows_its_title(design.rules, kinds_of(design.rules), found) }
 
   kinds = kinds_of(design.rules)
-  var runs = pairs(kinds, automaton) + longer_runs(design, kinds, automaton)
-  runs.sort_by(run => not any_operator(kinds, run.tokens))
-  runs.map(run => {
+  reported_runs(design, kinds, automaton).map(run => {
     characters = automaton.alphabet.members(Set.of(run.swallowed.keys()))
     wanted = design.accepts.to_show(:fusions, title_of(design.rules, kinds, run.tokens), characters)
     finding_for(design.rules, kinds, run.showing(wanted, automaton.alphabet), characters)
@@ -77,56 +75,53 @@ fn Run.showing(self, wanted: CharSet, letters: Alphabet) -> List<Token> {
     else panic("the wanted characters are among those that are swallowed")
 }
 
-// Two tokens fuse just when the first, and some start of the second, make a longer token. Returns a
-// shortest such pair for each two rules.
-fn pairs(kinds: [Kind], automaton: Automaton) -> List<Run> {
-  var shortest = Map<(Size, Size), Run>(), endings = Map<Size, List<Ending>>()
-  for at, state in automaton.states {
-    left = state.rule else continue
-    for overrun in overruns(automaton, at) {
-      begun = automaton.state_of(overrun.chars) else continue
-      for ending in endings.get_or_insert_by(begun, () => endings_of(automaton, kinds, Place {
-        state: begun,
-      })) {
-        if not is_reported(
-          kinds[left],
-          state.sample.size,
-          kinds[ending.rule],
-          kinds[overrun.rule],
-        ) {
-          continue
-        }
-
-        pair: List<Token> = [
-          Token { rule: left, chars: state.sample },
-          Token { rule: ending.rule, chars: overrun.chars + ending.chars },
-        ]
-
-        // Before a word, each keyword has a finding of its own.
-        first = if any_operator(kinds, pair) { group_of(kinds, left) } else { left }
-        key = (first, group_of(kinds, ending.rule))
-        edit best = shortest.get_or_insert_by(key, () => Run { tokens: pair })
-        if size_of(pair) < size_of(best.tokens) { best.tokens = pair }
-        if kinds[left].is_class and kinds[ending.rule].is_class {
-          edit own = best.swallowed.get_or_insert(overrun.chars[0], pair)
-          if size_of(pair) < size_of(own) { own = pair }
-        }
-      }
+// One run for each finding, in the report's order.
+fn reported_runs(design: Design, kinds: [Kind], automaton: Automaton) -> List<Run> {
+  var with_operator = Shortest {}, of_words = Shortest {}
+  each_fusing_pair(automaton, kinds, pair => {
+    if is_short_keyword_then_word(kinds, pair) {
+      of_words.keep((pair.left, pair.right), kinds, pair)
+    } else if is_reported_for_operator(kinds, pair) {
+      with_operator.keep((group_of(kinds, pair.left), group_of(kinds, pair.right)), kinds, pair)
     }
-  }
+  })
 
-  shortest.entry_list().sorted_by(entry => entry.key).map(entry => entry.value)
+  with_operator.in_order() + longer_runs(design, kinds, automaton) + of_words.in_order()
 }
 
-fn is_reported(left: Kind, left_size: Size, right: Kind, fused: Kind) -> Bool {
-  // People put a space between two words, but not after a keyword of one character, as in λx.
-  if not left.is_operator and not right.is_operator {
-    return left == :keyword and left_size == 1 and right.is_class
-  }
+// People put a space between two words, but not after a keyword of one character, as in λx.
+fn is_short_keyword_then_word(kinds: [Kind], pair: Pair) -> Bool {
+  kinds[pair.left] == :keyword and pair.left_chars.size == 1 and kinds[pair.right] == :word_class
+}
+
+fn is_reported_for_operator(kinds: [Kind], pair: Pair) -> Bool {
+  (left, right, fused) = (kinds[pair.left], kinds[pair.right], kinds[pair.fused])
 
   // If a class swallows what follows an operator, the operator is one of that class's tokens. The
   // class's own finding stands for all such operators, or there'd be one for every two of them.
-  not (left == :listed_operator and fused.is_class and (fused.is_operator or right.is_operator))
+  is_left_to_class =
+    left == :listed_operator and fused.is_class and (fused.is_operator or right.is_operator)
+  (left.is_operator or right.is_operator) and not is_left_to_class
+}
+
+// The shortest examples so far, by the two rules that their finding is for.
+type Shortest { runs: Map<(Size, Size), Run> = Map() }
+
+fn Shortest.keep(edit self, key: (Size, Size), kinds: [Kind], pair: Pair) {
+  edit run = @runs.get_or_insert_by(key, () => Run { tokens: pair.tokens() })
+  keep_shorter(edit run.tokens, pair)
+  if kinds[pair.left].is_class and kinds[pair.right].is_class {
+    edit example = run.swallowed.get_or_insert_by(pair.overrun[0], () => pair.tokens())
+    keep_shorter(edit example, pair)
+  }
+}
+
+fn keep_shorter(edit tokens: List<Token>, pair: Pair) {
+  if pair.size() < size_of(tokens) { tokens = pair.tokens() }
+}
+
+fn Shortest.in_order(self) -> List<Run> {
+  @runs.entry_list().sorted_by(entry => entry.key).map(entry => entry.value)
 }
 
 fn any_operator(kinds: [Kind], tokens: [Token]) -> Bool {
@@ -139,6 +134,46 @@ fn size_of(tokens: [Token]) -> Int { tokens.sum(token => token.chars.size) }
 fn group_of(kinds: [Kind], at: Size) -> Size {
   if kinds[at] != :keyword { return at }
   kinds.find(:keyword) else panic("this rule is a keyword")
+}
+
+// Two tokens that fuse, with the rule of each. The second is `overrun` and then `ending`, and the
+// first runs on through `overrun` to make a token of the rule `fused`.
+type Pair {
+  left: Size,
+  right: Size,
+  fused: Size,
+  left_chars: [Char],
+  overrun: [Char],
+  ending: [Char],
+}
+
+fn Pair.size(self) -> Int { @left_chars.size + @overrun.size + @ending.size }
+
+fn Pair.tokens(self) -> List<Token> {
+  [Token { rule: @left, chars: @left_chars }, Token { rule: @right, chars: @overrun + @ending }]
+}
+
+// Two tokens fuse just when the first, and some start of the second, make a longer token.
+fn each_fusing_pair(automaton: Automaton, kinds: [Kind], visit: fn(Pair)) {
+  var known = Map<Size, List<Ending>>()
+  for at, state in automaton.states {
+    left = state.rule else continue
+    for overrun in overruns(automaton, at) {
+      begun = automaton.state_of(overrun.chars) else continue
+      endings =
+        known.get_or_insert_by(begun, () => endings_of(automaton, kinds, Place { state: begun }))
+      for ending in endings {
+        visit(Pair {
+          left,
+          right: ending.rule,
+          fused: overrun.rule,
+          left_chars: state.sample,
+          overrun: overrun.chars,
+          ending: ending.chars,
+        })
+      }
+    }
+  }
 }
 
 // What to add to the beginning of a token, to make it one of this rule's.
