@@ -121,6 +121,7 @@ fn Draft.add_line(edit self, line: Int, words: [Str], categories: Categories) {
 
   directive = words.first() else return
   if directive.starts_with("#") { return }
+  if directive is not "start" | "continue" | "except" { @is_class_open = false }
 
   // This comes before the test for a comment, so that any mistake in it is told the headings.
   if words is ["accept", "all", ..] {
@@ -242,7 +243,6 @@ const class_or_quotes = "Use a class for a set of characters, or single quotes f
 fn Draft.add_listed(edit self, words: [Str], role: Role, categories: Categories) {
   if items.has_split_spelling(words) { fail BadLine { message: split_quotes } }
 
-  @is_class_open = false
   for word in words {
     if items.is_wide_range(word) { fail bad_word(word, "is a range. {class_or_quotes}") }
 
@@ -258,7 +258,6 @@ fn Draft.add_listed(edit self, words: [Str], role: Role, categories: Categories)
 }
 
 fn Draft.add_forms(edit self, words: [Str]) {
-  @is_class_open = false
   for word in words {
     form =
       Form.from_name(word.lower_ascii()) else fail bad_word(word, "isn't NFC, NFD, NFKC or NFKD")
@@ -271,8 +270,6 @@ fn Draft.add_accept(edit self, line: Int, words: [Str], categories: Categories) 
   claim if succeeds {
     has_added_accept(old @accepts, @accepts, line, words, categories)
   }
-
-  @is_class_open = false
 
   // A title has its tokens in quotes and its classes in brackets, so it never has a bare `for` or
   // `except`.
@@ -295,7 +292,6 @@ const needs_heading =
   "`accept all` needs just one heading: Overlaps, Normalization, Spellings or Fusions"
 
 fn Draft.add_accept_all(edit self, line: Int, words: [Str]) {
-  @is_class_open = false
   heading = Heading.all.first_where(heading => words is [word] and word == heading.label)
     else fail BadLine { message: needs_heading }
   @accepts.push(AcceptLine { number: line, subject: :all(heading), members: none })

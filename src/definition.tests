@@ -69,6 +69,13 @@ test "a mistake is reported with its line" {
   expect mistake_in("keyword if").starts_with(`1: "keyword" can't begin a line`)
 }
 
+test "a class goes on past comments and blank lines, and ends at a line that isn't its own" {
+  expect first_class("word class n / start a / # note /  / start b").start == set_of("ab")
+
+  line = each("keywords if", "operators +", "normalize NFC", "accept T", "accept all Fusions")
+  expect mistake_in("word class n / start a / {line} / start b") == `4: "start" isn't under a class`
+}
+
 test "damaged text is read or refused, and never panics" (position: u8, inserted: Text) {
   sample = "word class n / start L 'a'..U+7A except λ / except _ / operators '#' / normalize NFC"
   before = sample.first_bytes(position)
