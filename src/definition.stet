@@ -205,7 +205,9 @@ fn exclusions_on(line: Int, words: [Str], categories: Categories) -> List<Exclus
   split = words.find_where(word => word == "except") else return []
   var found = List<Exclusion>()
   for word in words[split + 1..] {
-    invariant every each in found { each.line == line and is_read_from(each, words, categories) }
+    invariant every each in found {
+      each.line == line and is_exclusion_in(each, words, categories)
+    }
 
     is_category = categories.get(word) is not none
     characters = CharSet.of(ranges_of([word], categories))

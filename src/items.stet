@@ -1,4 +1,6 @@
-// The words that name characters in a design: Lu, L, _, '#', U+03BB, a..z and U+0370..U+03FF.
+// Reads the single words of a design. Some name characters: Lu, L, _, '#', U+03BB, a..z and
+// U+0370..U+03FF. Others spell a listed token: if, ->, '#' and U+2260. A listed word that was
+// probably meant another way, such as "+" or u+2260, is refused.
 import ./charset { Code, Range }
 import ./design { Spelling }
 import ./ucd { Categories }

@@ -163,7 +163,7 @@ pub spec fn lists_a_set(words: [Str], categories: Categories) -> Bool {
 
 // Whether the line is what these words after `accept` say. What follows `for` is like a table's
 // line, but with nothing between `for` and `except`, it includes everything.
-pub spec fn is_read_from(line: AcceptLine, words: [Str], categories: Categories) -> Bool {
+pub spec fn is_accept_line_for(line: AcceptLine, words: [Str], categories: Categories) -> Bool {
   if words is ["all", ..] {
     return words is [_, label]
       and line.subject is :all(heading)
@@ -201,7 +201,7 @@ pub spec fn has_accept_lines(
     and (every line in accepts {
       1 <= line.number <= end
         and lines[line.number - 1] is ["accept", ..]
-        and is_read_from(line, lines[line.number - 1][1..], categories)
+        and is_accept_line_for(line, lines[line.number - 1][1..], categories)
     })
     and every at in 0..end {
       if lines[at] is ["accept", ..] {

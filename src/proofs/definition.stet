@@ -74,7 +74,7 @@ spec fn has_added_accept(
   added = after.last() else return false
   after[..after.size - 1] == before
     and added.number == number
-    and meaning.is_read_from(added, words, categories)
+    and meaning.is_accept_line_for(added, words, categories)
 }
 
 spec fn is_expanded(members: Members, table: CharSet) -> Bool {
@@ -97,7 +97,7 @@ spec fn are_expanded(drafts: [ClassDraft], rules: [Rule]) -> Bool {
     }
 }
 
-spec fn is_read_from(exclusion: Exclusion, words: [Str], categories: Categories) -> Bool {
+spec fn is_exclusion_in(exclusion: Exclusion, words: [Str], categories: Categories) -> Bool {
   (any word in meaning.excepted(words) { word == exclusion.word })
     and exclusion.scope == scope_of(words[0])
     and every code: Int {
@@ -107,7 +107,9 @@ spec fn is_read_from(exclusion: Exclusion, words: [Str], categories: Categories)
 
 // Whether these are just the exclusions of one line.
 spec fn are_on_line(added: [Exclusion], line: Int, words: [Str], categories: Categories) -> Bool {
-  (every each in added { each.line == line and is_read_from(each, words, categories) })
+  (every each in added {
+    each.line == line and is_exclusion_in(each, words, categories)
+  })
     and every word in meaning.excepted(words) {
       any each in added { each.word == word }
     }
@@ -143,7 +145,7 @@ spec fn has_exclusions(
     and (every each in gathered {
       1 <= each.line <= end
         and meaning.is_under(lines, each.line - 1, class)
-        and is_read_from(each, lines[each.line - 1], categories)
+        and is_exclusion_in(each, lines[each.line - 1], categories)
     })
     and every at in 0..end {
       if meaning.is_under(lines, at, class) {
