@@ -26,8 +26,8 @@ type ClassDraft {
   line: Int,
   name: Text,
   role: Role,
-  start: Members = Members {},
-  rest: Members = Members {},
+  start: List<Range> = [],
+  rest: List<Range> = [],
   exclusions: List<Exclusion> = [],
 }
 
@@ -84,6 +84,7 @@ pub fn parse(text: Str, categories: Categories) -> Design {
   }
 
   finished = draft.finish()
+  proof drafts_give_tables(draft.classes, finished.rules, lines, categories)
   proof drafts_give_unused_exclusions(draft.classes, finished.unused_exclusions, lines, categories)
   finished
 }
@@ -173,23 +174,19 @@ fn Draft.add_members(edit self, line: Int, words: [Str], categories: Categories)
     has_added_exclusions(old @classes, @classes, line, words, categories)
   }
 
-  directive = words[0]
-  operands = words[1..]
-  if not @is_class_open { fail bad_word(directive, "isn't under a class") }
-  if items.has_split_char(operands) { fail BadLine { message: split_quotes } }
+  if not @is_class_open { fail bad_word(words[0], "isn't under a class") }
+  if items.has_split_char(words[1..]) { fail BadLine { message: split_quotes } }
 
+  (given, excepted) = split_at_except(words)
+  scope = scope_of(words[0])
   edit class = @classes[@classes.size - 1]
-  match directive {
-    "start" => add_to_table(edit class.start, operands, categories)
-    "continue" => add_to_table(edit class.rest, operands, categories)
-    else => {
-      excluded = ranges_of(operands, categories)
-      class.start.excluded.extend(excluded)
-      class.rest.excluded.extend(excluded)
-    }
+  match scope {
+    :start => class.start.extend(ranges_of(given[1..], categories))
+    :rest => class.rest.extend(ranges_of(given[1..], categories))
+    :both => {}
   }
 
-  class.exclusions.extend(exclusions_on(line, words, categories))
+  class.exclusions.extend(exclusions_of(excepted, line, scope, categories))
 }
 
 table scope_of(directive: Str) -> Scope {
@@ -198,33 +195,26 @@ table scope_of(directive: Str) -> Scope {
   else       => :both
 }
 
-fn exclusions_on(line: Int, words: [Str], categories: Categories) -> List<Exclusion> {
-  proved require words is ["start" | "continue" | "except", ..]
-  claim if succeeds { are_on_line(result, line, words, categories) }
+// The words before the first `except`, and those after it.
+fn split_at_except(words: [Str]) -> ([Str], [Str]) {
+  split = words.find_where(word => word == "except") else return (words, words[words.size..])
+  if split == words.size - 1 { fail bad_word("except", "has nothing after it") }
+  (words[..split], words[split + 1..])
+}
 
-  split = words.find_where(word => word == "except") else return []
+fn exclusions_of(words: [Str], line: Int, scope: Scope, categories: Categories) -> List<Exclusion> {
+  claim if succeeds { are_exclusions_of(result, words, line, scope, categories) }
+
   var found = List<Exclusion>()
-  for word in words[split + 1..] {
-    invariant every each in found {
-      each.line == line and is_exclusion_in(each, words, categories)
-    }
+  for at, word in words {
+    invariant are_exclusions_of(found, words[..at], line, scope, categories)
 
     is_category = categories.get(word) is not none
     characters = CharSet.of(ranges_of([word], categories))
-    found.push(Exclusion { line, word, scope: scope_of(words[0]), is_category, characters })
+    found.push(Exclusion { line, word, scope, is_category, characters })
   }
 
   found
-}
-
-fn add_to_table(edit members: Members, words: [Str], categories: Categories) {
-  split = words.find_where(word => word == "except") else words.size
-  if split == words.size - 1 { fail bad_word("except", "has nothing after it") }
-
-  members.included.extend(ranges_of(words[..split], categories))
-  if split < words.size {
-    members.excluded.extend(ranges_of(words[split + 1..], categories))
-  }
 }
 
 fn ranges_of(words: [Str], categories: Categories) -> List<Range> {
@@ -303,9 +293,11 @@ fn members_for(words: [Str], categories: Categories) -> Members {
   if words.is_empty() { fail bad_word("for", "has nothing after it") }
   if items.has_split_char(words) { fail BadLine { message: split_quotes } }
 
-  var members = Members { included: if words[0] == "except" { [every_code] } else { [] } }
-  add_to_table(edit members, words, categories)
-  members
+  (given, held_back) = split_at_except(words)
+  Members {
+    included: if given.is_empty() { [every_code] } else { ranges_of(given, categories) },
+    excluded: ranges_of(held_back, categories),
+  }
 }
 
 fn Draft.finish(self) -> Design {
@@ -315,11 +307,16 @@ fn Draft.finish(self) -> Design {
 
   var rules = @listed.map((spelling, role) => Rule { role, pattern: :listed(spelling) })
   for draft in @classes {
-    if draft.start.included.is_empty() {
+    if draft.start.is_empty() {
       fail Mistake { line: draft.line, message: "class {draft.name} has no start characters" }
     }
 
-    class = Class { name: draft.name, start: draft.start.expand(), rest: draft.rest.expand() }
+    class = Class {
+      name: draft.name,
+      start: exclusions.apply(draft.exclusions, :start, draft.start),
+      rest: exclusions.apply(draft.exclusions, :rest, draft.rest),
+    }
+
     rules.push(Rule { role: draft.role, pattern: :class(class) })
   }
 

@@ -1,9 +1,9 @@
 // What a draft holds at each step, for the proof that `parse` gives the lines their meaning.
 part of definition
 
-// Whether the members are all that the first `end` lines say about this table.
+// Whether the ranges are all that the first `end` lines include in this table.
 spec fn has_gathered(
-  members: Members,
+  included: [Range],
   lines: [List<Str>],
   end: Int,
   class: Int,
@@ -11,28 +11,22 @@ spec fn has_gathered(
   categories: Categories,
 ) -> Bool {
   0 <= end <= lines.size and every code: Int {
-    covers(members.included, code) == (any at in 0..end {
+    covers(included, code) == any at in 0..end {
       meaning.is_under(lines, at, class) and includes(lines[at], table, categories, code)
-    })
-      and covers(members.excluded, code) == (any at in 0..end {
-        meaning.is_under(lines, at, class) and excludes(lines[at], table, categories, code)
-      })
+    }
   }
 }
 
-// Whether `after` is `before` with all that one line says about this table.
+// Whether `after` is `before` with all that one line includes in this table.
 spec fn has_added(
-  before: Members,
-  after: Members,
+  before: [Range],
+  after: [Range],
   words: [Str],
   table: Str,
   categories: Categories,
 ) -> Bool {
   every code: Int {
-    covers(after.included, code)
-        == (covers(before.included, code) or includes(words, table, categories, code))
-      and covers(after.excluded, code)
-        == (covers(before.excluded, code) or excludes(words, table, categories, code))
+    covers(after, code) == (covers(before, code) or includes(words, table, categories, code))
   }
 }
 
@@ -61,7 +55,7 @@ spec fn has_read_line(
   if not opens_class(words) { return has_added_to_last(before, after, words, categories) }
 
   opened = after.last() else return false
-  after[..after.size - 1] == before and opened.start == Members {} and opened.rest == Members {}
+  after[..after.size - 1] == before and opened.start.is_empty() and opened.rest.is_empty()
 }
 
 spec fn has_added_accept(
@@ -77,11 +71,16 @@ spec fn has_added_accept(
     and meaning.is_accept_line_for(added, words, categories)
 }
 
-spec fn is_expanded(members: Members, table: CharSet) -> Bool {
+spec fn is_expanded(
+  included: [Range],
+  gathered: [Exclusion],
+  scope: Scope,
+  table: CharSet,
+) -> Bool {
   every code: Int {
     table.holds(code)
-      == (covers(members.included, code)
-        and not covers(members.excluded, code)
+      == (covers(included, code)
+        and not exclusions.removes(gathered, scope, code)
         and not (0xD800 <= code <= 0xDFFF))
   }
 }
@@ -92,9 +91,24 @@ spec fn are_expanded(drafts: [ClassDraft], rules: [Rule]) -> Bool {
     and (every at in 0..first { rules[at].pattern is :listed(_) })
     and every at in 0..drafts.size {
       rules[first + at].pattern is :class(class)
-        and is_expanded(drafts[at].start, class.start)
-        and is_expanded(drafts[at].rest, class.rest)
+        and is_expanded(drafts[at].start, drafts[at].exclusions, :start, class.start)
+        and is_expanded(drafts[at].rest, drafts[at].exclusions, :rest, class.rest)
     }
+}
+
+// Whether there's one exclusion for each word, with the characters that the word names.
+spec fn are_exclusions_of(
+  found: [Exclusion],
+  words: [Str],
+  line: Int,
+  scope: Scope,
+  categories: Categories,
+) -> Bool {
+  found.size == words.size and every at, each in found {
+    each.word == words[at] and each.line == line and each.scope == scope and every code: Int {
+      each.characters.holds(code) == names([each.word], categories, code)
+    }
+  }
 }
 
 spec fn is_exclusion_in(exclusion: Exclusion, words: [Str], categories: Categories) -> Bool {
@@ -165,6 +179,43 @@ spec fn are_unused(drafts: [ClassDraft], unused: [Exclusion]) -> Bool {
     and every draft in drafts {
       every each in draft.exclusions { each.is_used(draft.start, draft.rest) or unused.has(each) }
     }
+}
+
+spec fn removes_as_written(
+  gathered: [Exclusion],
+  lines: [List<Str>],
+  class: Int,
+  table: Str,
+  categories: Categories,
+) -> Bool {
+  every code: Int {
+    exclusions.removes(gathered, scope_of(table), code) == any at in 0..lines.size {
+      meaning.is_under(lines, at, class) and excludes(lines[at], table, categories, code)
+    }
+  }
+}
+
+// Once every line is read, the drafts expand to the tables that the lines describe.
+proof fn drafts_give_tables(
+  drafts: [ClassDraft],
+  rules: [Rule],
+  lines: [List<Str>],
+  categories: Categories,
+) {
+  require drafts.size == lines.count(opens_class) and are_expanded(drafts, rules)
+  require every class, draft in drafts {
+    has_gathered(draft.start, lines, lines.size, class, "start", categories)
+      and has_gathered(draft.rest, lines, lines.size, class, "continue", categories)
+      and has_exclusions(draft.exclusions, lines, lines.size, class, categories)
+  }
+
+  claim has_exact_tables(rules, lines, categories)
+
+  // A draft's exclusions remove just what its lines exclude.
+  prove every class, draft in drafts {
+    removes_as_written(draft.exclusions, lines, class, "start", categories)
+      and removes_as_written(draft.exclusions, lines, class, "continue", categories)
+  }
 }
 
 // Once every line is read, the exclusions that are unused in the drafts are those of the design.
