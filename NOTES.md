@@ -49,8 +49,8 @@
   each character that starts a class. Later in a class's token, it's tried after each character that
   it composes with. If a change only shows when the token goes on, a few short endings are tried.
 - A start is tried for the first class that has it, and not if normalization changes it. A class that's
-  left with no start is tried with its own, but only on characters whose normal form differs in whether
-  it can continue the class.
+  left with no start is tried with its own, but not in longer tokens, and only on characters whose normal
+  form differs in whether it can continue the class.
 - A character that's reported alone is reported again after a class's start only if it differs that
   way too, and isn't itself a token of that class, before or after. But one that's invalid alone, and can
   continue a class, is always reported again if it changes valid text.

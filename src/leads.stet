@@ -117,12 +117,19 @@ fn Leads.search(self, automaton: Automaton, rewrite: Rewrite, joins: [(Char, Tex
 
   tries
     .filter_map(((lead, normal)) => @frame_for(automaton, lead, "{lead}{rewrite.written}", normal))
-    .filter(frame => @are_own or (frame.lead + frame.endings[0]).char_count() == 1)
+    .filter(frame => @allows(frame))
     .min_by(frame => {
       lead = frame.lead.char_list()
       is_refused = automaton.rules_in(lead + rewrite.written.char_list()).has(none)
       (is_refused, frame.endings[0].char_count(), lead.size, lead.map(show.plainness))
     })
+}
+
+// A lead that isn't the class's own gets no more than the character that's being tried. Its longer
+// tokens are already tried: under the earlier class that has it, or, if normalization changes it,
+// for the lead itself. Trying them here would report the same change twice.
+fn Leads.allows(self, frame: Frame) -> Bool {
+  @are_own or (frame.lead.char_count() == 1 and frame.endings[0].is_empty())
 }
 
 fn Leads.frame_for(self, automaton: Automaton, lead: Str, written: Str, normal: Str) -> Frame? {
