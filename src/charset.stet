@@ -121,6 +121,18 @@ fn CharSet.meets_range(self, range: Range) -> Bool {
   false
 }
 
+// Surrogates aren't characters, so they're left out.
+pub fn CharSet.chars(self) -> List<Char> {
+  var chars = List<Char>()
+  for range in @ranges {
+    for code in range.first..=range.last {
+      if Char.of(u32(code)) is some(char) { chars.push(char) }
+    }
+  }
+
+  chars
+}
+
 pub fn CharSet.is_empty(self) -> Bool { @ranges.is_empty() }
 
 pub fn CharSet.count(self) -> Int { @ranges.sum(range => range.last - range.first + 1) }

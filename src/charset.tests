@@ -37,3 +37,7 @@ test "the first and last code points have no neighbors" {
   expect ends.complement().complement() == ends
   expect CharSet.of([]).complement().complement().is_empty()
 }
+
+test "a set gives back its characters in order, once each" (chars: List<Char>) {
+  expect CharSet.of_chars(chars).chars() == Set.of(chars).keys().sorted()
+}

@@ -2,7 +2,6 @@
 // the token's decomposed form a piece at a time, and joins the ways that have come to the same
 // point.
 import ./automaton { Automaton, Place }
-import ./charset { CharSet }
 import ./ucd { Form, Ucd }
 
 // A way to write a character, with its decomposed form. `char` is none if normalization leaves it.
@@ -34,24 +33,22 @@ pub fn Pieces.load(form: Form) -> Pieces {
   }
 }
 
-// `chars` are the characters that some spelling has, whole or in parts, in a form that isn't
-// normal.
-pub data Spellings { plainest: List<Char>, chars: List<Char> }
+// The plainest text that has one piece in one place. `rewritten` is that piece's character, if the
+// piece writes it, whole or in parts, in a form that isn't normal.
+pub data Respelling { text: List<Char>, rewritten: Char?, is_known_valid: Bool }
 
 // The parts that are still to be written, and where the scanner is, if it has to accept the text.
 type Point { left: List<Char>, place: Place? }
 type Step { from: Point, piece: Piece, to: Point }
 
-// Returns none if the token, which has to be in normal form, has no other spelling. With
-// `must_be_valid`, only those count in which the scanner finds no stray. With `wanted`, only those
-// count that have one of its characters, and `chars` has no others.
+// The other ways to write a token, which has to be in normal form. With `must_be_valid`, only those
+// count in which the scanner finds no stray.
 pub fn Pieces.respell(
   self,
   automaton: Automaton,
   token: Str,
   must_be_valid: Bool,
-  wanted: CharSet?,
-) -> Spellings? {
+) -> List<Respelling> {
   own = token.char_list()
   whole = Ucd.normalize(@form.decomposing(), token).char_list()
   start = Point { left: whole, place: if must_be_valid { Place {} } else { none } }
@@ -66,20 +63,17 @@ pub fn Pieces.respell(
 
   // Any other spelling takes a step that the token's own doesn't, so one text for each step is
   // enough.
-  var texts = List<List<Char>>(), chars = List<Char>()
+  var others = List<Respelling>()
   for step in reverse steps {
     ending = step.piece.written + (after.get(step.to) else continue)
     keep_plainer(edit after, step.from, ending, own)
-    if wanted is some(members) and not (step.piece.char is some(char) and members.has(char)) {
-      continue
+    text = before[step.from] + ending
+    if text != own {
+      others.push(Respelling { text, rewritten: step.piece.char, is_known_valid: must_be_valid })
     }
-
-    texts.push(before[step.from] + ending)
-    if step.piece.char is some(char) { chars.push(char) }
   }
 
-  texts.retain(text => text != own)
-  Spellings { plainest: try texts.min_by(text => plainness(text, own)), chars }
+  others
 }
 
 fn is_finished(automaton: Automaton, point: Point) -> Bool {
@@ -88,7 +82,7 @@ fn is_finished(automaton: Automaton, point: Point) -> Bool {
 }
 
 // A shorter text is plainer, and then one with fewer characters that aren't the token's own.
-fn plainness(text: [Char], own: [Char]) -> (Int, Int, List<Char>) {
+pub fn plainness(text: [Char], own: [Char]) -> (Int, Int, List<Char>) {
   others = text.filter(char => not own.has(char))
   (text.size, others.size, others)
 }
