@@ -1,18 +1,17 @@
 #!/usr/bin/env python3
 """Adds drawn accept lines to drawn designs, and checks what's left against the report without them."""
-import copy
 import random
 import re
 from collections import Counter, namedtuple
 from unicodedata import normalize
 
+from characters import EVERY_CHAR
 from model import BROAD, CROWDED, TANGLED, check_designs, codes_of
 from program import expand, parse_findings, parse_ranges, parse_unused, run
 from reference import check_example
 
 # `given` is None if the line has no `for`. An `accept all` line's `title` is like "all Fusions".
 Line = namedtuple("Line", "text title given held")
-EVERY_CHAR = set(map(chr, codes_of(["U+0000..U+10FFFF"])))
 
 
 def draw_items(rng, chars):
@@ -32,12 +31,6 @@ def draw_line(rng, found):
     words += ["for", *given, *(["except", *held] if held else [])]
     given_chars, held_chars = (set(map(chr, codes_of(each))) for each in (given, held))
     return Line(rng.choice([" ", "\t "]).join(words), title, given_chars if given else EVERY_CHAR, held_chars)
-
-
-def with_text(design, text):
-    changed = copy.copy(design)
-    changed.text = text
-    return changed
 
 
 def held_back(title, lines):
@@ -96,11 +89,11 @@ def tables_in(report):
     return report[report.index("\n<a> start: "):]
 
 
-def check_report(design, lines, numbers, plain):
-    """Returns the findings that are left. `plain` is the report without accept lines."""
+def check_report(design, text, lines, numbers, plain):
+    """Returns the findings that are left. `text` has the accept lines, and `plain` is the report without them."""
     before = parse_findings(plain)
     expected = [(found, left) for found in before if (left := left_of(found, lines)) is not None]
-    code, report = run(design, "--all")
+    code, report = run(text, "--all")
     findings = parse_findings(report)
     assert code == bool(expected) and tables_in(report) == tables_in(plain)
     assert re.match(rf"\S+ problems? and {len(before) - len(expected):,} accepted, by ", report)
@@ -113,7 +106,7 @@ def check_report(design, lines, numbers, plain):
 
     unused = [(number, line.title) for number, line in zip(numbers, lines) if not is_used(line, before)]
     assert parse_unused(report, "Unused accept lines") == unused
-    lines_above = design.text[:design.text.index("normalize ")].count("\n")
+    lines_above = text[:text.index("normalize ")].count("\n")
     exclusions = [(lines_above + number, text) for number, text in design.unused_exclusions]
     assert parse_unused(report, "Unused exclusions") == exclusions
     headings = [*dict.fromkeys(found.section for found in findings)]
@@ -143,9 +136,9 @@ def check_lines(design, lines, plain):
     texts, half = [line.text for line in lines], len(lines) // 2
     text = "\n".join([*texts[:half], design.text, *texts[half:]])
     numbers = [number for number, line in enumerate(text.split("\n"), 1) if line.startswith("accept")]
-    problems = check_report(with_text(design, text), lines, numbers, plain)
+    problems = check_report(design, text, lines, numbers, plain)
 
-    code, output = run(with_text(design, text), "--accept")
+    code, output = run(text, "--accept")
     first, *others = output.splitlines() or [""]
     added = [read_proposal(line) for line in others]
     wanted = {found.title: found.chars - held_back(found.title, lines) if found.chars else None for found in problems}
@@ -154,13 +147,13 @@ def check_lines(design, lines, plain):
 
     numbers += [text.count("\n") + 2 + at for at in range(len(added))]
     assert all(is_used(line, problems) for line in added)
-    for found in check_report(with_text(design, text + output), lines + added, numbers, plain):
+    for found in check_report(design, text + output, lines + added, numbers, plain):
         assert found.chars and found.chars <= held_back(found.title, lines), found
     return problems
 
 
 def check(design):
-    plain = run(design, "--all")[1]
+    plain = run(design.text, "--all")[1]
     check_lines(design, draw_lines(random.Random(design.text), plain), plain)
 
 

@@ -9,15 +9,12 @@ from collections import Counter
 from itertools import islice, product
 from unicodedata import combining, is_normalized, normalize
 
+from characters import MARKS, PARTS
 from model import BROAD, CROWDED, TANGLED, check_designs
 from program import parse_findings, run
 
-EVERY_CHAR = [chr(code) for code in range(0x110000)]
-DECOMPOSABLE = {char for char in EVERY_CHAR if not is_normalized("NFKD", char)}
-MARKS = set(filter(combining, EVERY_CHAR))
-PARTS = {char: normalize("NFD", char) for char in DECOMPOSABLE}
 LATER_PARTS = MARKS.union(*(parts[1:] for parts in PARTS.values()))
-UNSETTLED = DECOMPOSABLE | LATER_PARTS
+UNSETTLED = PARTS.keys() | LATER_PARTS
 
 
 @functools.cache
@@ -27,7 +24,7 @@ def ways_to_write(form):
     composed = {char for char, parts in PARTS.items() if len(parts) > 1 and not ("가" <= char <= "힣" and parts[2:])}
     leads = [lead for lead in MARKS | composed | {PARTS[char][0] for char in composed} if is_normalized(form, lead)]
     ways = []
-    for char in DECOMPOSABLE | LATER_PARTS:
+    for char in UNSETTLED:
         for written in {char, PARTS[char]} if len(PARTS.get(char, "")) > 1 else {char}:
             normal = normalize(form, written)
             tried = leads if normalize("NFKD", written)[0] in LATER_PARTS else []
@@ -84,7 +81,7 @@ def check(design):
         return f"{design.form} turns {was} into {'a different ' if was == now else ''}{now}"
 
     reported = {}
-    for found in parse_findings(run(design, "--all")[1]):
+    for found in parse_findings(run(design.text, "--all")[1]):
         if found.section == "Normalization":
             title, _, context = found.title.partition(", after the start of ")
             title, longer, _ = title.partition(", at the start of a longer token")

@@ -2,7 +2,7 @@
 """Accepts whole headings of drawn designs, among other drawn accept lines, and checks what's left."""
 import random
 
-from accepts import Line, check_lines, counts, draw_lines, with_text
+from accepts import Line, check_lines, counts, draw_lines
 from model import BROAD, TANGLED, check_designs
 from program import parse_findings, run
 
@@ -11,7 +11,7 @@ HEADINGS = ["Overlaps", "Normalization", "Spellings", "Fusions"]
 
 def problems_with(design, lines):
     text = "\n".join([design.text, *(line.text for line in lines)])
-    return parse_findings(run(with_text(design, text), "--all")[1])
+    return parse_findings(run(text, "--all")[1])
 
 
 def outside(headings, findings):
@@ -20,7 +20,7 @@ def outside(headings, findings):
 
 def check(design):
     rng = random.Random(design.text)
-    plain = run(design, "--all")[1]
+    plain = run(design.text, "--all")[1]
     titled = draw_lines(rng, plain)
     before = problems_with(design, titled)
 

@@ -1,14 +1,12 @@
 """Draws designs, and says what they mean by a plain model that shares no code with the program."""
 import random
 import re
-import unicodedata
 from collections import defaultdict, namedtuple
 from functools import cached_property
 
+from characters import BY_CATEGORY
+
 CATEGORY = "[A-Z][a-z]?"
-BY_CATEGORY = {}
-for code in range(0x110000):
-    BY_CATEGORY.setdefault(unicodedata.category(chr(code)), set()).add(code)
 
 Words = namedtuple("Words", "items keywords operators")
 

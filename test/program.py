@@ -7,8 +7,9 @@ from collections import namedtuple
 QUOTED = r'"(?:[^"\\]|\\.)*"'
 
 
-def run(design, *options):
-    done = subprocess.run([os.environ["PROGRAM"], *options], input=design.text.encode(), capture_output=True)
+def run(text, *options):
+    """Returns the exit code and the output for a design's text."""
+    done = subprocess.run([os.environ["PROGRAM"], *options], input=text.encode(), capture_output=True, timeout=120)
     assert done.stderr == b"", done.stderr
     return done.returncode, done.stdout.decode()
 

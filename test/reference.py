@@ -14,7 +14,7 @@ from program import expand, parse_findings, parse_ranges, parse_unused, run, unq
 
 
 def check_tables(design, report):
-    code, output = run(design, "--tables")
+    code, output = run(design.text, "--tables")
     tables = json.loads(output)
     assert code == 0 and tables["unicode"] == unicodedata.unidata_version
     assert [f"<{table['name']}>" for table in tables["classes"]] == list(design.classes)
@@ -129,7 +129,7 @@ def check_no_change_is_missed(design, report):
 
 
 def check(design):
-    code, report = run(design, "--all")
+    code, report = run(design.text, "--all")
     check_tables(design, report)
     assert parse_unused(report, "Unused exclusions") == design.unused_exclusions
     check_no_change_is_missed(design, report)

@@ -2,15 +2,14 @@
 """Checks the spelling findings of drawn designs against a list of every spelling of each token."""
 import functools
 from collections import Counter, defaultdict
-from unicodedata import combining, is_normalized, normalize
+from unicodedata import is_normalized, normalize
 
+from characters import MARKS, PARTS
 from model import BROAD, TANGLED, check_designs
 from program import parse_findings, run, unquote_all
 
-PARTS = {char: normalize("NFD", char) for char in map(chr, range(0x110000)) if not is_normalized("NFKD", char)}
 IN_PARTS = {char: parts for char, parts in PARTS.items() if len(parts) > 1}
 ANY_PART = set("".join(IN_PARTS.values()))
-MARKS = "".join(filter(combining, map(chr, range(0x110000))))
 
 
 @functools.cache
@@ -18,12 +17,16 @@ def chars_within(form, whole):
     return [char for char in {*PARTS, *whole} if set(normalize(form, char)) <= set(whole)]
 
 
+def without_last_marks(text):
+    return without_last_marks(text[:-1]) if text[-1:] in MARKS else text
+
+
 def spellings_of(form, whole, chars, begun=""):
     """Every text of these characters that decomposes into `whole`."""
     parts = normalize(form, begun)
     if parts == whole:
         yield begun
-    elif whole.startswith(parts.rstrip(MARKS)) and Counter(parts) <= Counter(whole):
+    elif whole.startswith(without_last_marks(parts)) and Counter(parts) <= Counter(whole):
         for char in chars:
             yield from spellings_of(form, whole, chars, begun + char)
 
@@ -73,7 +76,7 @@ def check_token(design, token, kind, reported):
 
 
 def check(design):
-    findings = parse_findings(run(design, "--all")[1])
+    findings = parse_findings(run(design.text, "--all")[1])
     reported = {unquote_all(found.title): found for found in findings if found.section == "Spellings"}
     for token, kind in design.listed.items():
         check_token(design, token, kind, reported)
