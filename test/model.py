@@ -1,7 +1,7 @@
 """Draws designs, and says what they mean by a plain model that shares no code with the program."""
 import random
 import re
-from collections import defaultdict, namedtuple
+from collections import Counter, defaultdict, namedtuple
 from functools import cached_property
 
 from characters import BY_CATEGORY
@@ -145,12 +145,18 @@ class Design:
         return tokens
 
 
-def check_designs(check, words, seeds):
-    """Runs a check on each seed's design, and prints the design if it fails."""
-    for seed in seeds:
-        design = Design(random.Random(seed), words)
-        try:
-            check(design)
-        except Exception:
-            print(design.text)
-            raise
+def check_designs(check, *draws):
+    """Runs a check on the designs of each (words, seeds), and prints the design if it fails.
+
+    Returns what the check has counted, so that a script can tell that its designs tried enough.
+    """
+    counts = Counter()
+    for words, seeds in draws:
+        for seed in seeds:
+            design = Design(random.Random(seed), words)
+            try:
+                check(design, counts)
+            except Exception:
+                print(design.text)
+                raise
+    return counts

@@ -6,9 +6,9 @@ Every table is compared code point by code point, and every printed example is s
 import json
 import re
 import unicodedata
-from collections import Counter
 from itertools import combinations, product
 
+from checks.examples import are_words, check_example, fusion_title, is_short_keyword_then_word
 from model import BROAD, TANGLED, check_designs
 from program import expand, parse_findings, parse_ranges, parse_unused, run, unquote_all
 
@@ -27,43 +27,6 @@ def check_tables(design, report):
             assert parse_ranges(printed[1] if printed else "") == ranges
 
 
-def are_words(design, tokens):
-    return all(design.is_word(*token) for token in tokens)
-
-
-def is_short_keyword_then_word(design, tokens):
-    (kind, text), (next_kind, _), *others = tokens
-    is_short_keyword = kind == "keyword" and len(text) == 1
-    return is_short_keyword and next_kind in design.classes and are_words(design, tokens) and not others
-
-
-def fusion_title(design, tokens):
-    if is_short_keyword_then_word(design, tokens):
-        return f"keyword {tokens[0][1]} then {tokens[1][0]} can fuse"
-    names = [
-        f"{kind} {text}" if design.is_listed_operator(text) else "a keyword" if kind == "keyword" else kind
-        for kind, text in tokens
-    ]
-    return " then ".join(names) + " can fuse"
-
-
-def check_example(design, found):
-    first, second = found.first, found.second
-    for label, texts, tokens in first, second:
-        favorite = label.split()[1] if label.startswith("if ") else None
-        assert tokens == [token for text in texts for token in design.scan(text, favorite)], found
-
-    assert first.tokens != second.tokens, found
-    if found.section == "Overlaps":
-        assert first.texts == second.texts, found
-    elif found.section == "Fusions":
-        texts = [text for _, text in first.tokens]
-        spaced = " ".join(texts)
-        assert first[:2] == (("apart", [spaced]) if design.scan(spaced) == first.tokens else ("each alone", texts))
-        assert second.texts == ["".join(texts)], found
-        assert unquote_all(found.title) == fusion_title(design, first.tokens), found
-    else:
-        assert [unicodedata.normalize(design.form, text) for text in first.texts] == second.texts, found
 
 
 def check_overlaps(design, findings):
@@ -128,7 +91,7 @@ def check_no_change_is_missed(design, report):
             assert [kind for kind, _ in design.scan(normal)] == design.kinds_of(chr(code))[:1], hex(code)
 
 
-def check(design):
+def check(design, labels):
     code, report = run(design.text, "--all")
     check_tables(design, report)
     assert parse_unused(report, "Unused exclusions") == design.unused_exclusions
@@ -142,9 +105,6 @@ def check(design):
     labels.update(found.first.label for found in findings)
 
 
-if __name__ == "__main__":
-    labels = Counter()
-    check_designs(check, BROAD, range(16))
-    check_designs(check, TANGLED, range(6))
-    assert labels.total() > 200 and labels["apart"] and labels["each alone"], labels
-    print(labels.total(), "examples checked")
+labels = check_designs(check, (BROAD, range(16)), (TANGLED, range(6)))
+assert labels.total() > 200 and labels["apart"] and labels["each alone"], labels
+print(labels.total(), "examples checked")

@@ -35,7 +35,7 @@ def is_valid(tokens):
     return all(kind != "stray" for kind, _ in tokens)
 
 
-def check_token(design, token, kind, reported):
+def check_token(design, token, kind, reported, counts):
     if not is_normalized(design.form, token):
         found = reported.pop(f"{kind} {token} can't be written under {design.form}, which changes it")
         assert found.first.texts == [token] and not found.chars
@@ -75,16 +75,14 @@ def check_token(design, token, kind, reported):
     counts[kind] += 1
 
 
-def check(design):
+def check(design, counts):
     findings = parse_findings(run(design.text, "--all")[1])
     reported = {unquote_all(found.title): found for found in findings if found.section == "Spellings"}
     for token, kind in design.listed.items():
-        check_token(design, token, kind, reported)
+        check_token(design, token, kind, reported, counts)
     assert not reported, list(reported)
 
 
-counts = Counter()
-check_designs(check, BROAD, range(16))
-check_designs(check, TANGLED, range(44))
+counts = check_designs(check, (BROAD, range(16)), (TANGLED, range(44)))
 assert min(counts["keyword"], counts["operator"]) > 50, counts
 print(counts.total(), "tokens' spellings checked")
