@@ -204,12 +204,12 @@ Only tested:
 | Script | What it checks |
 |-|-|
 | test/reference.py | The tables, the unused exclusions, every example, the overlaps, and the pairs that fuse |
-| slow/changes.py | Every character's normalization, alone and inside the tokens of each class |
+| test/changes.py | Every character's normalization, alone and inside the tokens of each class |
 | test/spellings.py | Every other spelling of each keyword and operator |
-| slow/accepts.py | What drawn accept lines leave of a report, its examples, and appending `--accept`'s lines |
-| slow/headings.py | The same with `accept all`, in two orders, and that the other headings stay as they were |
+| test/accepts.py | What drawn accept lines leave of a report, its examples, and appending `--accept`'s lines |
+| test/headings.py | The same with `accept all`, in two orders, and that the other headings stay as they were |
 
-Those in slow/ take over a minute each, so `stet test --scripts` leaves them out. Run them before you
-finish a change:
+changes.py, accepts.py and headings.py try only a few designs there. Their full runs are in slow/, and
+take about a minute each, so run them by hand before you finish a change:
 
     for script in slow/*.py; do PROGRAM=tmp/tokencheck PYTHONPATH=test python3 $script; done
