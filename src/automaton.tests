@@ -1,4 +1,4 @@
-import ./helpers { design_of }
+import ./helpers { design_of, short_texts }
 import ./show
 
 test "a million characters come down to the few that differ" {
@@ -27,12 +27,8 @@ test "any short text's rules are those that the scanner finds" {
   )
 
   automaton = Automaton.of(design)
-  var texts: List<List<Char>> = [[]]
-  for _ in 0..5 {
-    texts = texts.flat_map(text => "abz+ ?".char_list().map(char => text + [char]))
-    for text in texts {
-      expect automaton.rules_in(text)
-        == scanner.scan(design.rules, none, text).map(token => token.rule)
-    }
+  for text in short_texts("abz+ ?".char_list(), 5) {
+    expect automaton.rules_in(text)
+      == scanner.scan(design.rules, none, text).map(token => token.rule)
   }
 }

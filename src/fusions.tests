@@ -1,7 +1,7 @@
 import random
 import ./charset { Range }
 import ./design { Class, Role }
-import ./helpers { design_of, outline }
+import ./helpers { design_of, outline, short_texts }
 
 fn findings(design: Design) -> List<Finding> { find(design, Automaton.of(design)) }
 
@@ -173,12 +173,9 @@ fn unreserved(design: Design) -> List<Rule> {
 }
 
 fn short_tokens(rules: [Rule]) -> List<Token> {
-  var tokens = List<Token>(), texts: List<List<Char>> = [[]]
-  for _ in 0..4 {
-    texts = texts.flat_map(text => letters.map(letter => text + [letter]))
-    for text in texts {
-      if scanner.scan(rules, none, text) is [only] and only.rule is not none { tokens.push(only) }
-    }
+  var tokens = List<Token>()
+  for text in short_texts(letters, 4) {
+    if scanner.scan(rules, none, text) is [only] and only.rule is not none { tokens.push(only) }
   }
 
   tokens

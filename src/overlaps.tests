@@ -1,5 +1,5 @@
 import ./scanner { Token }
-import ./helpers { design_of, outline }
+import ./helpers { design_of, outline, short_texts }
 
 fn overlaps_in(lines: Str) -> List<Text> { outline(find(design_of(lines))) }
 
@@ -51,13 +51,10 @@ test "two classes overlap just where their order matters, and each order gives o
   design = design_of("{first} / {second} / {listed}")
   swapped = design_of("{second} / {first} / {listed}")
 
-  var starts = List<Char>(), texts: List<List<Char>> = [[]]
-  for _ in 0..3 {
-    texts = texts.flat_map(text => ['a', 'b', 'c'].map(char => text + [char]))
-    for text in texts {
-      reading = reading_of(design, text)
-      if reading.size == 1 and reading != reading_of(swapped, text) { starts.push(text[0]) }
-    }
+  var starts = List<Char>()
+  for text in short_texts(['a', 'b', 'c'], 3) {
+    reading = reading_of(design, text)
+    if reading.size == 1 and reading != reading_of(swapped, text) { starts.push(text[0]) }
   }
 
   findings = find(design)
