@@ -424,6 +424,15 @@ test "a wholly accepted finding is counted, and left out with its heading" with 
   })
 }
 
+// Under NFKC, two of its names turn into the keyword.
+const lambdas = """
+  normalize NFKC
+  word class name
+    start λ μ U+1D6CC U+1D706
+  keywords λ
+  """
+
+// Its one problem is that both classes start with ∂, ∇ and ∞.
 const overlapping = """
   normalize NFC
   word class name
@@ -497,12 +506,7 @@ test "an overlap's character is held back, though another line accepts the title
 
 test "an `except` with no `for` before it is refused" with scenarios {
   input = """
-    normalize NFC
-    word class name
-      start a..z ∂ ∞
-      continue a..z
-    operator class math
-      start ∂ ∞ ∑
+    {overlapping}
     operators + = +=
     accept <name> and <math> start with the same characters except ∞
     """
@@ -515,12 +519,7 @@ test "an `except` with no `for` before it is refused" with scenarios {
 
 test "`for except` accepts all but the characters after it" with scenarios {
   input = """
-    normalize NFC
-    word class name
-      start a..z ∂ ∞
-      continue a..z
-    operator class math
-      start ∂ ∞ ∑
+    {overlapping}
     operators + = +=
     accept <name> and <math> start with the same characters for except ∞
     accept operator "+" then operator "=" can fuse for except ∞
@@ -547,14 +546,7 @@ test "`for except` accepts all but the characters after it" with scenarios {
 
     line 9: operator "+" then operator "=" can fuse
 
-    <name> start: 28 characters in 3 ranges
-      0061..007A 2202 221E
-
-    <name> continue: 26 characters in 1 range
-      0061..007A
-
-    <math> start: 3 characters in 3 ranges
-      2202 2211 221E
+    {overlapping_tables}
 
     """
 
@@ -565,10 +557,7 @@ test "`for except` accepts all but the characters after it" with scenarios {
 
 test "a change and a spelling show only what's left over" with scenarios {
   input = """
-    normalize NFKC
-    word class name
-      start λ μ U+1D6CC U+1D706
-    keywords λ
+    {lambdas}
     accept NFKC turns <name> into keyword for U+1D6CC
     accept NFKC turns invalid text into white space for Zs
     accept NFKC turns invalid text into <name>
@@ -769,10 +758,7 @@ test "unused exclusions follow the findings, each as written and as understood" 
 
 test "--accept lists what's left over and isn't held back" with scenarios {
   input = """
-    normalize NFKC
-    word class name
-      start λ μ U+1D6CC U+1D706
-    keywords λ
+    {lambdas}
     accept NFKC turns <name> into keyword for U+1D6CC except U+1D706
     accept NFKC turns invalid text into <name> for U+1D6CD except µ
     accept NFKC turns invalid text into keyword
@@ -869,10 +855,7 @@ test "an edit that adds a character to an accepted finding is reported" with sce
 
 test "accepted headings are counted and left out, and the others stay" with scenarios {
   input = """
-    normalize NFKC
-    word class name
-      start λ μ U+1D6CC U+1D706
-    keywords λ
+    {lambdas}
     operators - > ->
     accept all Normalization
     accept all Spellings
@@ -901,12 +884,7 @@ test "a finding counts once, however many lines accept it, and empty headings ar
     with scenarios {
   input = """
     accept all Fusions
-    normalize NFC
-    word class name
-      start a..z ∂ ∞
-      continue a..z
-    operator class math
-      start ∂ ∞ ∑
+    {overlapping}
     operators + = +=
     accept  all  Spellings
     accept <name> and <math> start with the same characters for ∂
@@ -925,14 +903,7 @@ test "a finding counts once, however many lines accept it, and empty headings ar
     line 12: <name> and <math> start with the same characters
     line 14: all Normalization
 
-    <name> start: 28 characters in 3 ranges
-      0061..007A 2202 221E
-
-    <name> continue: 26 characters in 1 range
-      0061..007A
-
-    <math> start: 3 characters in 3 ranges
-      2202 2211 221E
+    {overlapping_tables}
 
     """
 
@@ -943,10 +914,7 @@ test "a finding counts once, however many lines accept it, and empty headings ar
 
 test "--accept prints titles for what the accepted headings leave" with scenarios {
   input = """
-    normalize NFKC
-    word class name
-      start λ μ U+1D6CC U+1D706
-    keywords λ
+    {lambdas}
     operators - > ->
     accept all Normalization
     """
