@@ -1,12 +1,46 @@
-// These tests run the real main on a simulated machine.
+// These tests run the real main on a simulated machine. Those here are about its input, its
+// output and --tables. command/ has a file for each other subject, which shares these helpers.
 import server/scenarios { CommandResult, run_command, start_command }
 
 const clean =
   "word class name\n  start a..z except q\n  continue a..z 0..9 _\noperators + -\nnormalize NFC"
 
-fn with_tool(scene: fn()) {
+pub fn with_tool(scene: fn()) {
   scenarios.run(main, autostart: false, files: [("clean", clean), ("latin1", [0xE9])], scene)
 }
+
+pub fn refusal(message: Str) -> CommandResult {
+  CommandResult { exit_code: 2, stderr: "tokencheck: {message}\n" }
+}
+
+// Under NFKC, two of its names turn into the keyword.
+const lambdas = """
+  normalize NFKC
+  word class name
+    start λ μ U+1D6CC U+1D706
+  keywords λ
+  """
+
+// Its one problem is that both classes start with ∂, ∇ and ∞.
+const overlapping = """
+  normalize NFC
+  word class name
+    start a..z ∂ ∇ ∞
+    continue a..z
+  operator class math
+    start ∂ ∇ ∞ ∑
+  """
+
+const overlapping_tables = """
+  <name> start: 29 characters in 4 ranges
+    0061..007A 2202 2207 221E
+
+  <name> continue: 26 characters in 1 range
+    0061..007A
+
+  <math> start: 4 characters in 4 ranges
+    2202 2207 2211 221E
+  """
 
 test "a design is read from a file or from standard input" with scenarios {
   stdout = """
@@ -27,257 +61,33 @@ test "a design is read from a file or from standard input" with scenarios {
   })
 }
 
-test "a problem is shown with its two readings, and ends the run with 1" with scenarios {
-  input = "word class name\nstart α..δ\noperator class math\nstart γ..ε\nnormalize NFD"
-  stdout = """
-    1 problem, by Unicode {Ucd.version()} under NFD
-
-    == Overlaps ==
-
-    <name> and <math> start with the same characters
-      2 characters: 03B3..03B4
-      if <name> wins  "γ"  reads as  <name> "γ"
-      if <math> wins  "γ"  reads as  <math> "γ"
-      U+03B3 is GREEK SMALL LETTER GAMMA
-
-    <name> start: 4 characters in 1 range
-      03B1..03B4
-
-    <math> start: 3 characters in 1 range
-      03B3..03B5
-
-    """
-
-  with_tool(() => {
-    expect run_command("", input: input) == CommandResult { exit_code: 1, stdout }
-    expect run_command("--tables", input: input).exit_code == 0
-  })
-}
-
-test "a mark that composes with a class's start is reported, and so is what they make"
-    with scenarios {
-  input = "normalize NFC\noperator class op\n  start =\n  continue U+0338\n"
-  stdout = """
-    2 problems, by Unicode {Ucd.version()} under NFC
-
-    == Normalization ==
-
-    NFC turns <op> into invalid text, after the start of <op>
-      1 character: 0338
-      as written  "=\\u\{0338}"  reads as  <op> "=\\u\{0338}"
-      after NFC   "≠"          reads as  stray "≠"
-      U+0338 is COMBINING LONG SOLIDUS OVERLAY
-      U+2260 is NOT EQUAL TO
-
-    NFC turns <op> into invalid text, when a character is written in parts
-      1 character: 2260
-      as written  "=\\u\{0338}"  reads as  <op> "=\\u\{0338}"
-      after NFC   "≠"          reads as  stray "≠"
-      U+0338 is COMBINING LONG SOLIDUS OVERLAY
-      U+2260 is NOT EQUAL TO
-
-    <op> start: 1 character in 1 range
-      003D
-
-    <op> continue: 1 character in 1 range
-      0338
-
-    """
-
-  with_tool(() => {
-    expect run_command("", input: input) == CommandResult { exit_code: 1, stdout }
-  })
-}
-
-test "an operator that normalization changes is under two headings, before the fusions"
-    with scenarios {
-  input = "normalize NFD\noperators ≠ . ...\n"
-  stdout = """
-    4 problems, by Unicode {Ucd.version()} under NFD
-
-    == Normalization ==
-
-    NFD turns operator into invalid text
-      1 character: 2260
-      as written  "≠"          reads as  operator "≠"
-      after NFD   "=\\u\{0338}"  reads as  stray "=", stray "\\u\{0338}"
-      U+2260 is NOT EQUAL TO
-      U+0338 is COMBINING LONG SOLIDUS OVERLAY
-
-    == Spellings ==
-
-    operator "≠" can't be written under NFD, which changes it
-      as written  "≠"          reads as  operator "≠"
-      after NFD   "=\\u\{0338}"  reads as  stray "=", stray "\\u\{0338}"
-      U+2260 is NOT EQUAL TO
-      U+0338 is COMBINING LONG SOLIDUS OVERLAY
-
-    == Fusions ==
-
-    operator "." then operator "..." can fuse
-      apart     ". ..."  reads as  operator ".", operator "..."
-      together  "...."   reads as  operator "...", operator "."
-
-    operator "." then operator "." then operator "." can fuse
-      apart     ". . ."  reads as  operator ".", operator ".", operator "."
-      together  "..."    reads as  operator "..."
-
-    """
-
-  with_tool(() => {
-    expect run_command("", input: input) == CommandResult { exit_code: 1, stdout }
-  })
-}
-
-test "tokens that a space doesn't separate are printed one by one" with scenarios {
-  input = "normalize NFC\nword class name\n  start a..z\n  continue a..z U+0020 -\noperators -\n"
-  finding = """
-    <name> then operator "-" can fuse
-      each alone  "a", "-"  reads as  <name> "a", operator "-"
-      together    "a-"      reads as  <name> "a-"
-    """
-
-  stdout = """
-    1 problem, by Unicode {Ucd.version()} under NFC
-
-    == Fusions ==
-
-    {finding}
-
-    <name> start: 26 characters in 1 range
-      0061..007A
-
-    <name> continue: 28 characters in 3 ranges
-      0020 002D 0061..007A
-
-    """
-
-  by_default = "operators -\nword class name\nstart a..z\ncontinue a..z U+0020 -"
-  with_tool(() => {
-    expect run_command("", input: input) == CommandResult { exit_code: 1, stdout }
-    expect run_command("", input: by_default).stdout.contains(finding)
-  })
-}
-
-test "a keyword of one character that fuses with a name is a problem" with scenarios {
-  input = "normalize NFC\nword class name\nstart a..z λ μ\ncontinue a..z λ μ\nkeywords let λ"
-  stdout = """
-    1 problem, by Unicode {Ucd.version()} under NFC
-
-    == Fusions ==
-
-    keyword "λ" then <name> can fuse
-      apart     "λ a"  reads as  keyword "λ", <name> "a"
-      together  "λa"   reads as  <name> "λa"
-      U+03BB is GREEK SMALL LETTER LAMDA
-
-    <name> start: 28 characters in 2 ranges
-      0061..007A 03BB..03BC
-
-    <name> continue: 28 characters in 2 ranges
-      0061..007A 03BB..03BC
-
-    """
-
-  with_tool(() => {
-    expect run_command("", input: input) == CommandResult { exit_code: 1, stdout }
-  })
-}
-
-test "a keyword that starts no name is safe before one" with scenarios {
-  input =
-    "normalize NFC\nword class name\nstart a..z λ μ except λ\ncontinue a..z λ μ\nkeywords let λ"
-  stdout = """
-    0 problems, by Unicode {Ucd.version()} under NFC
-
-    <name> start: 27 characters in 2 ranges
-      0061..007A 03BC
-
-    <name> continue: 28 characters in 2 ranges
-      0061..007A 03BB..03BC
-
-    """
-
-  with_tool(() => {
-    expect run_command("", input: input) == CommandResult { stdout }
-  })
-}
-
-test "an operator that's reserved as a keyword still fuses" with scenarios {
-  input = "normalize NFC\noperator class op\nstart - > !\nkeywords - > -> set set! !"
-  stdout = """
-    2 problems, by Unicode {Ucd.version()} under NFC
-
-    == Fusions ==
-
-    keyword "-" then keyword ">" can fuse
-      apart     "- >"  reads as  keyword "-", keyword ">"
-      together  "->"   reads as  keyword "->"
-
-    a keyword then keyword "!" can fuse
-      apart     "set !"  reads as  keyword "set", keyword "!"
-      together  "set!"   reads as  keyword "set!"
-
-    <op> start: 3 characters in 3 ranges
-      0021 002D 003E
-
-    """
-
-  with_tool(() => {
-    expect run_command("", input: input) == CommandResult { exit_code: 1, stdout }
-  })
-}
-
-test "a reserved operator's fusion comes before those of words" with scenarios {
-  input = """
-    normalize NFC
-    word class number
-      start 0..9
-      continue 0..9 .
-    operator class op
-      start . +
-    word class name
-      start a..z λ
-      continue a..z
-    keywords λ .
-    """
-
-  stdout = """
-
-    accept <number> then keyword "." can fuse
-    accept keyword "λ" then <name> can fuse
-
-    """
-
-  with_tool(() => {
-    expect run_command("--accept", input: input) == CommandResult { stdout }
-  })
-}
-
-test "--all lists the characters that a long list leaves out" with scenarios {
-  input = "normalize NFC\nword class few\n  start a c e g i k m\nword class name\n  start a..z\n"
+test "a design may have a byte-order mark and CR LF" with scenarios {
+  input = "\u{FEFF}# Saved with CR LF.\r\nnormalize NFC\r\noperator class op\r\n  start + -\r\noperators +\r\n"
   stdout = """
     1 problem, by Unicode {Ucd.version()} under NFC
 
     == Overlaps ==
 
-    <few> and <name> start with the same characters
-      7 characters: 0061 0063 0065 0067 0069 006B and more (see --all)
-      if <few> wins   "a"  reads as  <few> "a"
-      if <name> wins  "a"  reads as  <name> "a"
+    operator "+" is also a <op>
+      if operator wins  "+"  reads as  operator "+"
+      if <op> wins      "+"  reads as  <op> "+"
 
-    <few> start: 7 characters in 7 ranges
-      0061 0063 0065 0067 0069 006B 006D
-
-    <name> start: 26 characters in 1 range
-      0061..007A
+    <op> start: 2 characters in 2 ranges
+      002B 002D
 
     """
 
   with_tool(() => {
     expect run_command("", input: input) == CommandResult { exit_code: 1, stdout }
-    expect run_command("--all", input: input)
-      == CommandResult { exit_code: 1, stdout: stdout.replace("and more (see --all)", "006D") }
+  })
+}
+
+test "a design that can't be read ends with 2" with scenarios {
+  with_tool(() => {
+    expect run_command("x") == refusal(`"x": no such file or folder`)
+    expect run_command("latin1") == refusal("the design isn't UTF-8")
+    expect run_command("", input: "") == refusal("the design has no tokens")
+    expect run_command("", input: "\nstart a") == refusal(`line 2: "start" isn't under a class`)
   })
 }
 
@@ -311,111 +121,6 @@ test "--tables joins neighbors, and leaves out exclusions and surrogates" with s
   })
 }
 
-fn refusal(message: Str) -> CommandResult {
-  CommandResult { exit_code: 2, stderr: "tokencheck: {message}\n" }
-}
-
-test "a design may have a byte-order mark and CR LF" with scenarios {
-  input = "\u{FEFF}# Saved with CR LF.\r\nnormalize NFC\r\noperator class op\r\n  start + -\r\noperators +\r\n"
-  stdout = """
-    1 problem, by Unicode {Ucd.version()} under NFC
-
-    == Overlaps ==
-
-    operator "+" is also a <op>
-      if operator wins  "+"  reads as  operator "+"
-      if <op> wins      "+"  reads as  <op> "+"
-
-    <op> start: 2 characters in 2 ranges
-      002B 002D
-
-    """
-
-  with_tool(() => {
-    expect run_command("", input: input) == CommandResult { exit_code: 1, stdout }
-  })
-}
-
-test "a design that can't be read ends with 2" with scenarios {
-  with_tool(() => {
-    expect run_command("x") == refusal(`"x": no such file or folder`)
-    expect run_command("latin1") == refusal("the design isn't UTF-8")
-    expect run_command("", input: "") == refusal("the design has no tokens")
-    expect run_command("", input: "\nstart a") == refusal(`line 2: "start" isn't under a class`)
-  })
-}
-
-const advice = "Use a class for a set of characters, or single quotes for the text itself"
-
-test "a category or a range among listed tokens is refused" with scenarios {
-  options = each("", "--tables")
-  name = "word class name\nstart a..z λ μ\ncontinue a..z λ μ"
-  with_tool(() => {
-    expect run_command(options, input: "normalize NFC\noperators Sm except +")
-      == refusal(`line 2: "Sm" is a general category. ` + advice)
-    expect run_command(options, input: "normalize NFC\n{name}\noperators + ←..↔")
-      == refusal(`line 5: "←..↔" is a range. ` + advice)
-    expect run_command(options, input: "normalize NFC\nkeywords let 'a'..'f'")
-      == refusal(`line 2: "'a'..'f'" is a range. ` + advice)
-  })
-}
-
-test "a category can be a keyword, and a category or a range can be in quotes" with scenarios {
-  input = "normalize NFC\nkeywords No Z\noperators 'Sm' '<..>' ^..^ except"
-  stdout = "0 problems, by Unicode {Ucd.version()} under NFC\n"
-  with_tool(() => {
-    expect run_command("", input: input) == CommandResult { stdout }
-  })
-}
-
-test "double quotes or commas among listed tokens are refused" with scenarios {
-  options = each("", "--tables", "--accept")
-  spaces = "Separate tokens with spaces alone, or use single quotes for the text itself"
-  with_tool(() => {
-    expect run_command(options, input: "normalize NFC\n" + `operators "+" "=" "+="`)
-      == refusal(`line 2: "\"+\"" is in double quotes. ` + spaces)
-    expect run_command(options, input: "normalize NFC\noperators +, =, +=")
-      == refusal(`line 2: "+," ends with a comma. ` + spaces)
-    expect run_command(options, input: "normalize NFC\nkeywords if, then, else")
-      == refusal(`line 2: "if," ends with a comma. ` + spaces)
-  })
-}
-
-test "a character's number that's written another way is refused" with scenarios {
-  problem = "isn't one character's number, like U+2260. "
-    + "Write that form, or the characters themselves, or use single quotes for the text itself"
-  with_tool(() => {
-    expect run_command("", input: "normalize NFC\noperators = u+2260")
-      == refusal(`line 2: "u+2260" ` + problem)
-    expect run_command("", input: "normalize NFC\noperators =U+0338")
-      == refusal(`line 2: "=U+0338" ` + problem)
-    expect run_command("", input: "normalize NFC\noperators = U+2260\n" + `operators <\u{0338}`)
-      == refusal(`line 3: "<\\u{0338}" ` + problem)
-  })
-}
-
-test "any listed word that isn't refused is one token" with scenarios {
-  input = "normalize NFC\n" + `operators + , '+,' ,@ "" '"x"' \uplus 'u+2260' 0x2260 U+2192`
-  stdout = """
-    2 problems, by Unicode {Ucd.version()} under NFC
-
-    == Fusions ==
-
-    operator "+" then operator "," can fuse
-      apart     "+ ,"  reads as  operator "+", operator ","
-      together  "+,"   reads as  operator "+,"
-
-    operator "+" then operator ",@" can fuse
-      apart     "+ ,@"  reads as  operator "+", operator ",@"
-      together  "+,@"   reads as  operator "+,", stray "@"
-
-    """
-
-  with_tool(() => {
-    expect run_command("", input: input) == CommandResult { exit_code: 1, stdout }
-  })
-}
-
 test "a wholly accepted finding is counted, and left out with its heading" with scenarios {
   design = "normalize NFC\noperators - > ->\naccept operator \"-\" then operator \">\" can fuse"
   stdout = "0 problems and 1 accepted, by Unicode {Ucd.version()} under NFC\n"
@@ -423,35 +128,6 @@ test "a wholly accepted finding is counted, and left out with its heading" with 
     expect run_command("", input: design) == CommandResult { stdout }
   })
 }
-
-// Under NFKC, two of its names turn into the keyword.
-const lambdas = """
-  normalize NFKC
-  word class name
-    start λ μ U+1D6CC U+1D706
-  keywords λ
-  """
-
-// Its one problem is that both classes start with ∂, ∇ and ∞.
-const overlapping = """
-  normalize NFC
-  word class name
-    start a..z ∂ ∇ ∞
-    continue a..z
-  operator class math
-    start ∂ ∇ ∞ ∑
-  """
-
-const overlapping_tables = """
-  <name> start: 29 characters in 4 ranges
-    0061..007A 2202 2207 221E
-
-  <name> continue: 26 characters in 1 range
-    0061..007A
-
-  <math> start: 4 characters in 4 ranges
-    2202 2207 2211 221E
-  """
 
 test "an accept line under a class ends it" with scenarios {
   input = """
@@ -689,70 +365,6 @@ test "unused lines come before the tables, and aren't problems" with scenarios {
 
   with_tool(() => {
     expect run_command("", input: input) == CommandResult { stdout }
-  })
-}
-
-test "an exclusion that removes nothing is listed, and isn't a problem" with scenarios {
-  input = """
-    normalize NFC
-    word class name
-      start A..D \u{3BC} except N _ U+0044
-      continue a..z _
-      except \u{B5} _ 0..9 'D'
-    accept all Fusions
-    """
-
-  stdout = """
-    0 problems and 0 accepted, by Unicode {Ucd.version()} under NFC
-
-    == Unused exclusions ==
-
-    line 3: N (a category)
-    line 3: _ (U+005F)
-    line 5: \u{B5} (U+00B5)
-    line 5: 0..9 (U+0030..U+0039)
-
-    == Unused accept lines ==
-
-    line 6: all Fusions
-
-    <name> start: 4 characters in 2 ranges
-      0041..0043 03BC
-
-    <name> continue: 26 characters in 1 range
-      0061..007A
-
-    """
-
-  plain = "word class name\nstart A..C \u{3BC}\ncontinue a..z"
-  with_tool(() => {
-    expect run_command("", input: input) == CommandResult { stdout }
-    expect run_command("--accept", input: input) == CommandResult {}
-    expect run_command("--tables", input: input) == run_command("--tables", input: plain)
-  })
-}
-
-test "unused exclusions follow the findings, each as written and as understood" with scenarios {
-  input =
-    "normalize NFC\noperators - > ->\nword class n\nstart a except 'N' U+3bb b..b '..' \u{301}"
-  listing = """
-    reads as  operator "->"
-
-    == Unused exclusions ==
-
-    line 4: 'N' (U+004E)
-    line 4: U+3bb (U+03BB)
-    line 4: b..b (U+0062)
-    line 4: '..' (U+0027)
-    line 4: \u{301} (U+0301)
-
-    <n> start:
-    """
-
-  with_tool(() => {
-    checked = run_command("", input: input)
-    expect checked.exit_code == 1 and checked.stdout.starts_with("1 problem, by")
-    expect checked.stdout.contains(listing)
   })
 }
 
