@@ -60,7 +60,7 @@
 ### Spellings
 - A spelling's finding lists the characters that can stand for a part of the token, even an accent,
   or that can be written in parts.
-- An operator's other spellings count only if the scanner accepts them as written.
+- A keyword's other spellings all count, but an operator's only if the scanner accepts them as written.
 - A spelling's example uses a listed character if it has it more often than the token does, or has it
   in parts that normalization changes. Using one comes before being valid text, and before being short.
 

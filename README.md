@@ -1,19 +1,72 @@
 # Unicode Token Design Check
 
-`tokencheck` tests a language's proposed identifier and operator characters, using Python's
-`unicodedata`. It prints a tiny example of each problem, and then range tables for your scanner.
+`tokencheck` is for someone who is inventing a programming language, and choosing which characters
+its names and operators may have, perhaps Greek letters and mathematical symbols. You describe your
+tokens in a short file, called a design. The program tells you where two kinds of token overlap, where
+Unicode normalization changes how a text is read, and where neighbors fuse if they're written without
+a space. It prints a tiny example of each problem, and then range tables for your own scanner.
 
-    stet build -o tmp/tokencheck                    # needs Python 3.11 or later, and cc
-    tmp/tokencheck examples/greek.tokens            # the problems, and then the tables
-    tmp/tokencheck --all examples/greek.tokens      # with every affected character listed
-    tmp/tokencheck --tables examples/greek.tokens   # only the tables, as JSON
-    tmp/tokencheck --accept examples/greek.tokens   # only the lines that would accept the problems
+## A first check
 
-Keep the folder tokencheck.foreign beside the program. With no file, it reads standard input. It
-exits with 1 if it reports a problem, 2 if the design can't be read, 3 if output was lost (141 for a
-closed pipe), and otherwise 0. In the JSON, a range is `[first, last]`, with both ends included.
+Build the program once, from this folder. That needs Stet, a C compiler and Python 3.11 or later, whose
+`unicodedata` supplies the facts about characters.
+
+    stet build -o tmp/tokencheck
+
+The design in examples/small.tokens has names that may contain a hyphen, and three operators:
+
+    normalize NFC
+
+    word class name
+      start a..z
+      continue a..z -
+
+    operators - > ->
+
+This command checks it:
+
+    tmp/tokencheck examples/small.tokens
+
+It prints this report, with your Python's version of Unicode:
+
+    3 problems, by Unicode 14.0.0 under NFC
+
+    == Fusions ==
+
+    operator "-" then operator ">" can fuse
+      apart     "- >"  reads as  operator "-", operator ">"
+      together  "->"   reads as  operator "->"
+
+    <name> then operator "-" can fuse
+      apart     "a -"  reads as  <name> "a", operator "-"
+      together  "a-"   reads as  <name> "a-"
+
+    <name> then operator "->" can fuse
+      apart     "a ->"  reads as  <name> "a", operator "->"
+      together  "a->"   reads as  <name> "a-", operator ">"
+
+    <name> start: 26 characters in 1 range
+      0061..007A
+
+    <name> continue: 27 characters in 2 ranges
+      002D 0061..007A
+
+The first problem says that a name swallows a minus sign after it. You can change the design to fix a
+problem, or accept it if it's what you mean. The tables at the end give code points in hexadecimal.
+
+There are three options:
+
+- `--all` lists every character that has a problem, where the report would cut a long list short.
+- `--tables` prints only the tables, as JSON. A range is `[first, last]`, with both ends included.
+- `--accept` prints only the lines that would accept the problems.
+
+With no file, the program reads standard input. It exits with 1 if it reports a problem, 2 if the
+design can't be read, 3 if output was lost (141 for a closed pipe), and otherwise 0. If you move it,
+keep the folder tokencheck.foreign beside it.
 
 ## Writing a design
+
+This design shows more of the format, and examples/greek.tokens is a larger one.
 
     # A comment has a line of its own.
     normalize NFKC
@@ -46,6 +99,8 @@ closed pipe), and otherwise 0. In the JSON, a range is `[first, last]`, with bot
   So write a longer token's characters themselves.
 - Apart from such a number, and single quotes around a word, **any listed word that isn't refused is
   one token as written,** even `0x2260` or `+,=`.
+- Two likely slips aren't refused. A backward range among listed tokens (`↔..←`) is one token, and
+  `'..'` in a class is the apostrophe, since it's read as the range from `'` to `'`.
 - Any kind of line may be repeated.
 - `normalize` takes any of NFC, NFD, NFKC and NFKD. The default is to check NFC and NFKC.
 
@@ -54,11 +109,11 @@ character that begins no token is a *stray*, and makes the text invalid.
 
 ## What it finds
 
-- **Overlaps:** two classes that match the same text, or an operator that a class matches.
-- **Normalization:** characters that change class, alone, inside a token or when written in parts.
-- **Spellings:** other texts that normalize to a keyword or an operator. If a finding lists
+- **Overlaps** are texts that two classes both match, and operators that a class matches.
+- **Normalization** can change a character's class, alone, inside a token or when written in parts.
+- **Spellings** are other texts that normalize to a keyword or an operator. If a finding lists
   characters, its example uses one.
-- **Fusions:** neighbors that are misread without a space, where at least one is an operator, or
+- **Fusions** are neighbors that are misread without a space, where at least one is an operator, or
   where a keyword of one character (one code point) comes before a word class's token, as in `λx`.
   Here a keyword whose whole text an operator class matches counts as a listed operator, though it's
   still called a keyword, as in `keyword "-" then keyword ">" can fuse`.
@@ -135,25 +190,35 @@ Here's a round with my.tokens:
 
 ## What "0 problems" leaves out
 
-- **What you've accepted.** A title alone also accepts the characters that a later edit adds to it,
-  and `accept all` the findings too.
-- **Most neighboring words.** A word is a word class's token, or any keyword that no operator class
-  matches in full, even `.`. Words alone are only reported where a keyword of one character fuses with
-  the class's token after it. So these aren't: a longer keyword then a word (`let` `x`), a class's
-  token then a word (`x` `λ`, `x` `1`, `0` `.`), two keywords (`λ` `in`), and three or more words that
-  only fuse all together.
+- **What you've accepted isn't reported.** A title alone also accepts the characters that a later edit
+  adds to it, and `accept all` the findings too. Accepting a title with "a keyword" also accepts the
+  keywords that a later edit adds.
+- **Most neighboring words aren't reported.** A word is a word class's token, or any keyword that no
+  operator class matches in full, even `.`. Words alone are only reported where a keyword of one
+  character fuses with the class's token after it. So these aren't: a longer keyword then a word
+  (`let` `x`), a class's token then a word (`x` `λ`, `x` `1`, `0` `.`), two keywords (`λ` `in`), and
+  three or more words that only fuse all together.
 - **Look-alikes,** such as Greek ο for Latin o, aren't found.
 - **Normalization across neighboring tokens** isn't tried, beyond a character that follows a class's
   start. If a token can begin with a mark, `<=` then U+0338 can become `<≠` unreported, and marks can
   trade places between two tokens.
+- **A character that's reported for leaving a class** isn't reported again for splitting that class's
+  tokens. If names exclude λ, you hear that NFKC changes `𝛌`, but not that it splits the name `a𝛌b`.
+- **A longer operator's other spelling** can go unreported if it's invalid as written. With
+  `operators = > ≠>`, you don't hear that NFC turns `=`, U+0338 and `>` into `≠>`.
 - **A mark is moved ahead of three others at most.** So an operator's other spelling is missed if
   it's only valid with its fifth mark written first.
+
+## Speed
+
+A design like examples/greek.tokens takes under a second. But a dozen or more large classes that all
+overlap are slow under NFKC: twelve take seconds, and sixteen can take minutes.
 
 ## What's proved, and what isn't
 
 **"0 problems" isn't a proof.** That the searches miss nothing is only tested.
 
-Proved, for any design that can be read:
+These rules are proved for any design that can be read:
 - A class's tables have exactly the characters that its lines include and don't exclude, apart from
   surrogates. An exclusion always wins, wherever in the class it is.
 - The unused exclusions that are kept for the report, each with its word and its line, are exactly
@@ -167,7 +232,7 @@ Proved, for any design that can be read:
 - No accept line is lost or made up. Each is read with the heading, or the title and the characters,
   that you wrote, and no title has a bare `except`.
 
-Proved of each step in accepting. That the report puts these steps together rightly is only tested:
+These are proved of each step in accepting. That the report puts the steps together is only tested.
 - Whatever is found and isn't accepted, whether a finding or a character under it, is kept for the
   report.
 - What's left of a finding is just its characters that aren't accepted. A character that's held back
@@ -178,28 +243,29 @@ Proved of each step in accepting. That the report puts these steps together righ
 - The lines chosen for `--accept` cover every problem, apart from what's held back, and name only those
   problems' titles and characters.
 
-Checked for every example as it's made, with a proof that no example can skip the check:
+Every example is checked as it's made, and it's proved that none can skip these checks:
 - Its two readings differ, in their kinds of token or in their characters. It's proved that each is
   the scanner's own, unless it's marked "each alone".
 - A fusion's first reading has just the tokens that its title is made from. It's proved that its
   second text is those tokens with nothing between them.
 
-Only tested:
-- **Reading a design:** splitting it into words, the characters that a word such as `a..z` or `Lu`
-  stands for, the text of each listed token, the names of classes, and that no valid design is refused.
-  The proofs above rely on these, and on Python's Unicode data.
-- **The report:** each finding's heading and title, their order, the counts, the exit code, and all
-  printing, including that the right tables are printed and that `--accept`'s lines can be read back.
-  Also the order of the unused exclusions, and how each is said to be understood.
-- **Examples:** that one is for a character that's still listed, that an "each alone" reading is the
-  scanner's, that a text shown as "after NFC" is really the normal form, and that two classes' overlap
-  shows what each order of the two would give.
-- **That accepting doesn't change what's found,** and that moving accept lines, or accepting another
-  heading, doesn't change an example.
-- **That the searches miss nothing,** and that each listed character has its finding's problem. NOTES.md
-  says just what the searches try. On small designs, fusions are compared with trying every short
-  pair and run, and normalization with trying every short token. On drawn designs, these scripts
-  compare the built program with a separate model:
+Everything else is only tested:
+- **Reading a design's words** is only tested. That covers splitting it into words, the characters that
+  a word such as `a..z` or `Lu` stands for, the text of each listed token, the names of classes, and that
+  no valid design is refused. The proofs above rely on these, and on Python's Unicode data.
+- **The report** is only tested. That covers each finding's heading and title, their order, the counts,
+  the exit code, and all printing, including that the right tables are printed and that `--accept`'s
+  lines can be read back. It also covers the order of the unused exclusions, and how each is said to be
+  understood.
+- **Four things about examples** are only tested: that one is for a character that's still listed, that
+  an "each alone" reading is the scanner's, that a text shown as "after NFC" is really the normal form,
+  and that two classes' overlap shows what each order of the two would give.
+- **That accepting doesn't change what's found** is only tested. So is the rule that moving accept
+  lines, or accepting another heading, doesn't change an example.
+- **That the searches miss nothing,** and that each listed character has its finding's problem, is only
+  tested. NOTES.md says just what the searches try. On small designs, fusions are compared with trying
+  every short pair and run, and normalization with trying every short token. On randomly drawn designs,
+  these scripts compare the built program with a separate model:
 
 | Script | What it checks |
 |-|-|
@@ -209,7 +275,16 @@ Only tested:
 | test/accepts.py | What drawn accept lines leave of a report, its examples, and appending `--accept`'s lines |
 | test/headings.py | The same with `accept all`, in two orders, and that the other headings stay as they were |
 
-changes.py, accepts.py and headings.py try only a few designs there. Their full runs are in slow/, and
-take about a minute each, so run them by hand before you finish a change:
+## Changing the program
+
+NOTES.md has the rules that must always hold, and the smaller ones that this page leaves out. A module's
+tests are beside it in src/, and those of the whole command are in src/main.tests and src/command/. The
+checks that several scripts share are in test/checks/. A change has to pass both of these commands:
+
+    stet prove --thorough
+    stet test --thorough --scripts
+
+In test/, changes.py, accepts.py and headings.py try only a few designs. Their full runs are in slow/,
+and take about a minute each. Build the program and run them before you finish a change:
 
     for script in slow/*.py; do PROGRAM=tmp/tokencheck PYTHONPATH=test python3 $script; done

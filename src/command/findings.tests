@@ -3,6 +3,40 @@ import server/scenarios { CommandResult, run_command }
 import /src/main { with_tool }
 import /src/ucd { Ucd }
 
+const small: [u8] = embed "../../examples/small.tokens"
+
+test "README.md's first example runs as shown" with scenarios {
+  stdout = """
+    3 problems, by Unicode {Ucd.version()} under NFC
+
+    == Fusions ==
+
+    operator "-" then operator ">" can fuse
+      apart     "- >"  reads as  operator "-", operator ">"
+      together  "->"   reads as  operator "->"
+
+    <name> then operator "-" can fuse
+      apart     "a -"  reads as  <name> "a", operator "-"
+      together  "a-"   reads as  <name> "a-"
+
+    <name> then operator "->" can fuse
+      apart     "a ->"  reads as  <name> "a", operator "->"
+      together  "a->"   reads as  <name> "a-", operator ">"
+
+    <name> start: 26 characters in 1 range
+      0061..007A
+
+    <name> continue: 27 characters in 2 ranges
+      002D 0061..007A
+
+    """
+
+  with_tool(() => {
+    scenarios.write_file("small.tokens", small)
+    expect run_command("small.tokens") == CommandResult { exit_code: 1, stdout }
+  })
+}
+
 test "a problem is shown with its two readings, and ends the run with 1" with scenarios {
   input = "word class name\nstart α..δ\noperator class math\nstart γ..ε\nnormalize NFD"
   stdout = """

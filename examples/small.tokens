@@ -1,0 +1,7 @@
+normalize NFC
+
+word class name
+  start a..z
+  continue a..z -
+
+operators - > ->
