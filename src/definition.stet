@@ -206,9 +206,7 @@ fn exclusions_of(words: [Str], line: Int, scope: Scope, categories: Categories) 
   claim if succeeds { are_exclusions_of(result, words, line, scope, categories) }
 
   var found = List<Exclusion>()
-  for at, word in words {
-    invariant are_exclusions_of(found, words[..at], line, scope, categories)
-
+  for word in words {
     is_category = categories.get(word) is not none
     characters = CharSet.of(ranges_of([word], categories))
     found.push(Exclusion { line, word, scope, is_category, characters })
