@@ -51,7 +51,7 @@ It prints this report, with your Python's version of Unicode:
     <name> continue: 27 characters in 2 ranges
       002D 0061..007A
 
-The first problem says that a name swallows a minus sign after it. You can change the design to fix a
+The second problem says that a name swallows a minus sign after it. You can change the design to fix a
 problem, or accept it if it's what you mean. The tables at the end give code points in hexadecimal.
 
 There are three options:
